@@ -1,0 +1,35 @@
+const header = "code;name;from;price\n"
+
+test "every unit gets the lower price from the case quantity on" {
+  list = parse("{header}10;Leite 1 L;1;5,49\n20;Arroz;1;28\n10;;12;4,99\n10;Leite 1 L;144;4.5\n")
+  milk = list.products["10"]
+  expect [1, 11, 12, 13, 143, 144].map(n => milk.unit_price(n))
+    == [5.49, 5.49, 4.99, 4.99, 4.99, 4.50]
+  expect list.products["20"] == Product { name: "Arroz", retail: 28 }
+}
+
+test "a list that a spreadsheet saved is read" {
+  list = parse("\u{feff}name;code;from;price\r\n\"Açúcar; 1 kg\";0070;1; 4,39 \r\n")
+  expect list.products["0070"] == Product { name: "Açúcar; 1 kg", retail: 4.39 }
+}
+
+fn refusal(rows: Str) -> Text {
+  _ = parse("{header}{rows}") catch invalid { return invalid.reason }
+  "accepted"
+}
+
+test "a mistake in a list is refused with its line" {
+  milk = "10;Leite;1;5\n"
+  expect refusal("") == "it has no products"
+  expect refusal("10;Leite;1;1.500") == "line 2: a price is written like 1234,50"
+  expect refusal("10;;1;5") == "line 2: a product's first row needs its name"
+  expect refusal("10;Leite;12;5") == "line 2: a product's first row has to be from 1"
+  expect refusal("{milk}10;Arroz;6;4") == "line 3: this code already has another name"
+  expect refusal("{milk}10;;1;4")
+    == "line 3: a product's rows have to be from larger and larger quantities"
+  expect refusal("{milk}10;;12;5") == "line 3: the price has to drop as the quantity grows"
+  expect refusal("7,891E+12;Leite;1;5") == "code: must be digits, on line 2"
+  expect refusal("10;Leite;0;5") == "from: must be at least 1, on line 2"
+  expect refusal("10;Leite") == "a row has a different number of cells than the header, on line 2"
+  expect parse([0xff]) fails InvalidList { reason: "it isn't UTF-8" }
+}
