@@ -1,0 +1,121 @@
+// Works out a basket's itemized total. Every bill is made afresh from the counts and the price
+// list.
+import json { Json }
+import unicode
+import ./items { Code, Items, Quantity }
+import ./money
+import ./prices { Price, PriceList }
+
+pub data Line {
+  code: Code,
+  name: Text,
+  quantity: Quantity,
+  unit_price: Price,
+  is_case_price: Bool,
+  amount: Price,
+}
+
+pub data Bill is Json { lines: List<Line>, total: Price }
+
+pub type Problem = no_price(Code) | too_large(Code)
+
+pub fn Problem.message(self) -> Text {
+  match self {
+    :no_price(code) => "{code} isn't on the price list"
+    :too_large(code) => "there are too many of {code} to add up"
+  }
+}
+
+// What that many units cost, in centavos.
+pub spec fn cost(list: PriceList, code: Code, quantity: Int) -> Int {
+  product = list.products.get(code) else return 0
+  quantity * product.unit_price(quantity).units
+}
+
+pub spec fn total_cost(list: PriceList, items: Items) -> Int {
+  items.counts.entry_list().sum(entry => cost(list, entry.key, entry.value))
+}
+
+pub fn price_line(list: PriceList, code: Code, quantity: Quantity) -> Line {
+  claim succeeds == (list.products.has(code) and cost(list, code, quantity) <= Int.max_value())
+  claim if succeeds {
+    result.code == code
+      and result.quantity == quantity
+      and result.amount.units == cost(list, code, quantity)
+      and result.amount.units == quantity * result.unit_price.units
+  }
+
+  product = list.products.get(code) else fail Problem.no_price(code)
+  unit_price = product.unit_price(quantity)
+  centavos = unit_price.units.checked_mul(quantity) else fail Problem.too_large(code)
+  Line {
+    code,
+    name: product.name,
+    quantity,
+    unit_price,
+    is_case_price: unit_price < product.retail,
+    amount: money.Reais.units(centavos),
+  }
+}
+
+pub fn make(list: PriceList, items: Items) -> Bill {
+  claim if succeeds { result.total.units == total_cost(list, items) }
+  claim if succeeds {
+    result.total.units == result.lines.sum(line => line.amount.units)
+  }
+
+  var lines = List<Line>(), total: Price = 0
+  entries = items.counts.entry_list().sorted_by(entry => entry.key[..])
+  for at, entry in entries {
+    invariant total.units == entries[..at].sum(done => cost(list, done.key, done.value))
+
+    line = price_line(list, entry.key, entry.value)
+    total = total.checked_add(line.amount) else fail Problem.too_large(entry.key)
+    lines.push(line)
+  }
+
+  Bill { lines, total }
+}
+
+// The same goods cost the same, in whatever order they reached the basket.
+pub proof fn same_goods_same_total(list: PriceList, a: Items, b: Items) {
+  require every code: Code { a.count(code) == b.count(code) }
+  claim total_cost(list, a) == total_cost(list, b)
+
+  prove every code: Code { a.counts.get(code) == b.counts.get(code) } by {
+    prove a.count(code) == b.count(code)
+  }
+
+  prove a.counts == b.counts
+
+  permutation_of_equal_maps(a.counts, b.counts)
+  permutation_sum(
+    a.counts.entry_list(),
+    b.counts.entry_list(),
+    entry => cost(list, entry.key, entry.value),
+  )
+}
+
+// No product costs more in one basket than it did in two.
+pub proof fn joining_never_costs_more(list: PriceList, code: Code, a: Quantity, b: Quantity) {
+  require a + b <= Int.max_value()
+  claim cost(list, code, a + b) <= cost(list, code, a) + cost(list, code, b)
+}
+
+pub fn Bill.itemize(self) -> Text {
+  rows = @lines.map(line => line.cells())
+  table = unicode.format_table(rows, [:left, :left, :right, :right, :right])
+  "{table}TOTAL R$ {money.format(@total)}"
+}
+
+fn Line.cells(self) -> List<Text> {
+  var cells: List<Text> = [
+    @code,
+    @name,
+    "{@quantity} x",
+    money.format(@unit_price),
+    money.format(@amount),
+  ]
+  if @is_case_price { cells.push("case price") }
+  cells
+}
