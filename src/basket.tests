@@ -1,0 +1,8 @@
+test "a void takes back no more than was scanned" {
+  var basket = Basket.new()
+  basket.apply(:scanned("10", 12))
+  basket.apply(:voided("10", 2))
+  expect basket.apply(:voided("10", 11)) fails :too_few("10", 10)
+  expect basket.apply(:scanned("10", Int.max_value())) fails :too_many("10")
+  expect basket.items == Items.of("10", 10)
+}

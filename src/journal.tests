@@ -1,0 +1,45 @@
+const sample: List<Event> = [:scanned("10", 12), :scanned("20", 1), :voided("10", 2)]
+
+// Returns the journal and its file's contents, leaving out the events that are refused.
+fn written(events: [Event]) -> (Journal, List<u8>) {
+  var journal = Journal.new(), contents = ""
+  for event in events {
+    contents.add(journal.record(event) catch _ { "" })
+  }
+
+  (journal, contents.into_bytes())
+}
+
+test "a file replays to the basket that wrote it" (events: List<Event>) {
+  (journal, contents) = written(events)
+  expect replay_whole(contents) == journal
+}
+
+test "a file that's cut anywhere keeps exactly its whole lines" {
+  (_, contents) = written(sample)
+  kept = contents[..each(0..=contents.size)]
+  (expected, whole_lines) = written(sample[..kept.count(byte => byte == '\n')])
+  expect replay(kept) == expected
+  if kept.size > whole_lines.size { expect replay_whole(kept) fails Damaged { .. } }
+}
+
+test "zeros are a tear in the last line, and damage in any other" {
+  (before_last, _) = written(sample[..2])
+  var contents = written(sample).1
+  contents[before_last.size + 3] = 0
+  expect replay(contents) == before_last
+  contents[3] = 0
+  expect replay(contents) fails Damaged { line_number: 1 }
+}
+
+test "no changed bit goes unnoticed" {
+  var contents = written(sample).1
+  at = each(0..contents.size)
+  contents[at] ^= each(u8(1), 32)
+  expect replay_whole(contents) fails Damaged { .. }
+}
+
+test "a line that's missing is damage" {
+  lines = written(sample).1.utf8_lossy().lines().map(line => "{line}\n")
+  expect replay(lines[0] + lines[2]) fails Damaged { line_number: 2 }
+}
