@@ -1,0 +1,52 @@
+// The shared folder.
+//
+//     prices.csv        the price list
+//     baskets/          a journal for each basket, under a name that says who has it
+//     tills/3.lock      locked while till 3 is running
+//     tills/3.serial    the serial number of till 3's latest basket
+import io
+import ./names { BasketId, Entry, TillName }
+import ./refusal { Refused }
+
+pub type Store { pub readonly folder: Path }
+
+// A mistyped folder is refused, or a till would work where no other can see its baskets.
+pub fn Store.open(folder: Path) -> Store {
+  if not io.exists("{folder}/prices.csv") {
+    fail Refused { reason: "{folder.display()} has no price list yet" }
+  }
+
+  Store { folder }
+}
+
+// Returns a file that reserves the till's name until it's closed, or the process ends.
+pub fn Store.sign_in(self, till: TillName) -> io.File {
+  for name in ["baskets", "tills"] { io.make_folders("{@folder}/{name}") }
+  file = io.open_to_write("{@folder}/tills/{till}.lock", durable: false)
+  file.lock(wait: 0s) catch io.Error { reason: :busy, .. } {
+    fail Refused { reason: "till {till} is already running" }
+  }
+
+  file
+}
+
+// Only the till that has signed in may call this. The number is saved before it's used, so a crash
+// can skip an id, but can't repeat one.
+pub fn Store.next_id(self, till: TillName) -> BasketId {
+  path: Path = "{@folder}/tills/{till}.serial"
+  saved = io.read_text(path) catch io.Error { reason: :missing, .. } { "0" }
+  serial = serial_after(saved) else fail Refused { reason: "tills/{till}.serial is damaged" }
+  io.save(path, "{serial}\n")
+  names.basket_id(till, serial)
+}
+
+fn serial_after(saved: Str) -> Size? {
+  latest = try Size.of(try saved.trim().to_int())
+  Size.of(latest + 1)
+}
+
+pub fn Store.path_of(self, entry: Entry) -> Path { "{@folder}/baskets/{entry.file_name()}" }
+
+// Where a journal is written before it gets its name. Each writer has just one draft, so those that
+// crashes leave don't pile up.
+pub fn Store.draft_path(self, writer: Str) -> Path { "{@folder}/baskets/.draft.{writer}" }
