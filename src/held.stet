@@ -3,6 +3,7 @@
 // it.
 import io
 import ./basket { Event }
+import ./items { Items }
 import ./journal { Journal }
 import ./names { BasketId, Entry, Place, TillName }
 import ./refusal { Refused }
@@ -32,6 +33,8 @@ fn write_locked(draft: Path, contents: [u8]) -> io.File {
   file.sync()
   file
 }
+
+pub fn Held.items(self) -> read Items { @journal.basket.items }
 
 // Once this returns, the event survives a kill or a power cut, and may be confirmed. After an
 // `io.Error`, the file may or may not have it, and the basket has to be left for recovery.

@@ -2,8 +2,11 @@
 import cli
 import io
 import system
+import ./names { TillName }
 import ./price_file
 import ./refusal { Refused }
+import ./store { Store }
+import ./till
 
 // Shares baskets between the tills of a store, through a folder.
 data Options {
@@ -13,18 +16,20 @@ data Options {
 
 type Command =
   | prices(file: cli.File)  // put a price list in force, and set up the folder if it's new
+  | till(name: TillName)    // run a till, which reads scans and commands from standard input
 
 Options is cli.Cli { store as "-s --store FOLDER", command as "COMMAND" }
 
 const exit_refused: u8 = 1
 const exit_io_failed: u8 = 3
 
-fn run(store: Path, command: Command) -> u8 {
+fn run(folder: Path, command: Command) -> u8 {
   match command {
     :prices(file) => {
-      list = price_file.install(store, io.read(file.path()))
+      list = price_file.install(folder, io.read(file.path()))
       io.write_stdout("{list.products.size.with_noun("product", "products")} priced\n")
     }
+    :till(name) => if not till.run(Store.open(folder), name) { return exit_refused }
   }
 
   0

@@ -1,6 +1,8 @@
 // The price list in the shared folder, which every till reads.
 import io
-import ./prices { PriceList }
+import ./bill { Bill }
+import ./items { Code, Items }
+import ./prices { PriceList, Product }
 import ./refusal { Refused }
 
 // Checks a list, and puts it in force at every till at once. The first list sets up the folder.
@@ -9,6 +11,30 @@ pub fn install(store: Path, contents: [u8]) -> PriceList {
   io.make_folders(store)
   io.save("{store}/prices.csv", contents)
   list
+}
+
+pub type PriceFile { path: Path, contents: List<u8>? = none, list: PriceList = PriceList {} }
+
+pub fn PriceFile.in_store(store: Path) -> PriceFile { PriceFile { path: "{store}/prices.csv" } }
+
+// The file is read every time, or a till that had been on for longer would charge older prices than
+// its neighbor. Only the parsing is saved.
+fn PriceFile.refresh(edit self) {
+  contents = io.read(@path)
+  if @contents != contents {
+    @list = parse(contents)
+    @contents = contents
+  }
+}
+
+pub fn PriceFile.product(edit self, code: Code) -> Product {
+  @refresh()
+  @list.products.get(code) else fail Refused { reason: bill.Problem.no_price(code).message() }
+}
+
+pub fn PriceFile.bill_for(edit self, items: Items) -> Bill {
+  @refresh()
+  bill.make(@list, items) catch bill.Problem(problem) { fail Refused { reason: problem.message() } }
 }
 
 fn parse(contents: [u8]) -> PriceList {

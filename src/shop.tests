@@ -1,5 +1,5 @@
 // A small shop on a simulated machine, for the tests that run the real main.
-import server/scenarios { CommandResult, run_command }
+import server/scenarios { CommandResult, HostProcess, becomes_true, run_command, start_command }
 import ./main
 
 pub const price_list = """
@@ -20,6 +20,28 @@ pub fn with_shop(scene: fn()) {
 }
 
 pub fn baskets(arguments: Str) -> CommandResult { run_command("--store shop {arguments}") }
+
+// Runs a till on these lines, which are separated by commas.
+pub fn run_till(name: Str, lines: Str) -> CommandResult {
+  run_command("--store shop till {name}", input: "{lines.replace(", ", "\n")}\n")
+}
+
+// Returns the replies of a till that mustn't refuse anything.
+pub fn till(name: Str, lines: Str) -> List<Text> {
+  run = run_till(name, lines)
+  expect run == CommandResult { stdout: run.stdout }
+  run.stdout.lines().map(line => copy line)
+}
+
+pub fn start_till(name: Str) -> HostProcess { start_command("--store shop till {name}") }
+
+// Types a line at a running till, and returns the last line of its reply.
+pub fn ask(process: HostProcess, line: Str) -> Text {
+  seen = process.stdout().size
+  process.type_text("{line}\n")
+  expect becomes_true(10s, () => process.stdout().size > seen)
+  copy process.stdout().lines().last() else ""
+}
 
 pub fn refused(reason: Str) -> CommandResult {
   CommandResult { exit_code: 1, stderr: "baskets: {reason}\n" }

@@ -1,0 +1,48 @@
+// What an operator types at a till, or a scanner types for them.
+import ./items { Code, Quantity }
+import ./refusal { Refused }
+
+pub type Request = new | scan(Code, Quantity) | void(Code, Quantity) | total | park | help
+
+pub const help = """
+  new                  start a basket
+  [N*]CODE             scan one unit, or N
+  void [N*]CODE        take back a scan
+  total                show the itemized total
+  park                 leave the basket for any till
+  """
+
+pub fn parse(line: Str) -> Request {
+  match line.words().list() {
+    ["new"] => :new
+    ["void", word] => {
+      (code, quantity) = parse_units(word)
+      :void(code, quantity)
+    }
+    ["total"] => :total
+    ["park"] => :park
+    ["help"] => :help
+    [word] if word.get(0) is some('0'..='9') => {
+      (code, quantity) = parse_units(word)
+      :scan(code, quantity)
+    }
+    else => fail Refused { reason: "that isn't a command; type help" }
+  }
+}
+
+fn parse_units(word: Str) -> (Code, Quantity) {
+  (count, code) = if word.cut('*') is (before, some(after)) { (before, after) } else { ("1", word) }
+  if items.is_code(code) and count.to_int() is some(quantity) and quantity >= 1 {
+    return (code, quantity)
+  }
+
+  fail Refused { reason: "items are written as CODE or N*CODE, with N from 1 up" }
+}
+
+expect parse("007") == :scan("007", 1)
+expect parse("  void  12*007 ") == :void("007", 12)
+
+test "a malformed line is refused" {
+  line = each("0*10", "12*", "2*3*10", "10 20", "1,5*10", "void -1*10", "void", "new 1", "milk")
+  expect parse(line) fails Refused { .. }
+}

@@ -1,0 +1,84 @@
+// A till's process. It answers each line with a reply whose last line starts with `ok` or
+// `refused`, and says `ok` only once the change is on the disk.
+import io
+import printf
+import ./bill { Bill }
+import ./held { Held }
+import ./items { Code, Quantity }
+import ./money
+import ./names { TillName }
+import ./price_file { PriceFile }
+import ./refusal { Refused }
+import ./request { Request }
+import ./store { Store }
+
+unique type Till { store: Store, name: TillName, prices: PriceFile, held: Held? = none }
+
+// Serves until the input ends, and then parks the basket. Returns false if a line was refused.
+pub fn run(store: Store, name: TillName) -> Bool {
+  _signed_in = store.sign_in(name)
+  var till = Till { store, name, prices: PriceFile.in_store(store.folder) }
+  var input = io.stdin(), all_accepted = true
+  while input.read_line() is some(line) {
+    text = line.utf8_lossy()
+    if text.is_blank() { continue }
+    say(till.answer(request.parse(text)) catch Refused(refused) {
+      all_accepted = false
+      "refused: {refused.reason}"
+    })
+  }
+
+  if till.held is not none { say(till.park()) }
+  all_accepted
+}
+
+fn say(reply: Str) { io.write_stdout("{reply}\n") }
+
+fn Till.answer(edit self, asked: Request) -> Text {
+  match asked {
+    :new => @start_basket()
+    :scan(code, quantity) => @scan(code, quantity)
+    :void(code, quantity) => @void(code, quantity)
+    :total => "{@bill().itemize()}\nok basket {@in_hand().entry.id} is still open"
+    :park => @park()
+    :help => "{request.help}\nok"
+  }
+}
+
+const no_basket = Refused { reason: "there's no basket at this till" }
+
+fn Till.in_hand(self) -> edit Held fails Refused { @held else fail no_basket }
+
+fn Till.check_is_free(self) {
+  if @held is some(basket) {
+    fail Refused { reason: "park or close {basket.entry.id} first" }
+  }
+}
+
+fn Till.start_basket(edit self) -> Text {
+  @check_is_free()
+  @held = Held.open_new(@store, @name)
+  "ok started {@in_hand().entry.id}"
+}
+
+fn Till.scan(edit self, code: Code, quantity: Quantity) -> Text {
+  product = @prices.product(code)
+  @in_hand().commit(:scanned(code, quantity))
+  count = @in_hand().items().count(code)
+  name = printf.replace_control_chars(product.name)
+  "ok {quantity} x {name}: {count} in the basket at {money.format(product.unit_price(count))}"
+}
+
+fn Till.void(edit self, code: Code, quantity: Quantity) -> Text {
+  @in_hand().commit(:voided(code, quantity))
+  "ok voided {quantity} of {code}: {@in_hand().items().count(code)} in the basket"
+}
+
+fn Till.bill(edit self) -> Bill { @prices.bill_for(@in_hand().items()) }
+
+fn Till.park(edit self) -> Text {
+  basket = @held.take() else fail no_basket
+  id = basket.entry.id
+  basket.park()
+  "ok parked {id}"
+}

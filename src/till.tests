@@ -1,0 +1,68 @@
+import server/scenarios { CommandResult, run_command, write_file }
+import ./shop { ask, baskets, refused, run_till, start_till, with_shop }
+
+with scenarios
+
+test "the price drops when a scan completes a case, and rises again after a void" {
+  with_shop(() => {
+    expect run_till("1", "new, 11*10, 30, , 10, total, void 10, total").stdout == """
+      ok started 1-1
+      ok 11 x Leite 1 L: 11 in the basket at 5,49
+      ok 1 x Sal 1 kg: 1 in the basket at 2,15
+      ok 1 x Leite 1 L: 12 in the basket at 4,99
+      10  Leite 1 L  12 x  4,99  59,88  case price
+      30  Sal 1 kg    1 x  2,15   2,15
+      TOTAL R$ 62,03
+      ok basket 1-1 is still open
+      ok voided 1 of 10: 11 in the basket
+      10  Leite 1 L  11 x  5,49  60,39
+      30  Sal 1 kg    1 x  2,15   2,15
+      TOTAL R$ 62,54
+      ok basket 1-1 is still open
+      ok parked 1-1
+
+      """
+  })
+}
+
+test "a till carries on after a refusal, and then exits with 1" {
+  with_shop(() => {
+    stdout = """
+      refused: there's no basket at this till
+      ok started 1-1
+      refused: park or close 1-1 first
+      refused: 99 isn't on the price list
+      refused: the basket has only 0 of 10
+      refused: that isn't a command; type help
+      ok parked 1-1
+      refused: there's no basket at this till
+
+      """
+    expect run_till("1", "10, new, new, 99, void 10, pay, park, park")
+      == CommandResult { exit_code: 1, stdout }
+  })
+}
+
+test "a running till follows the price list" {
+  with_shop(() => {
+    process = start_till("1")
+    expect ask(process, "new") == "ok started 1-1"
+    expect ask(process, "30") == "ok 1 x Sal 1 kg: 1 in the basket at 2,15"
+
+    write_file("new.csv", "code;name;from;price\n10;Leite 1 L;1;6\n")
+    expect baskets("prices new.csv").exit_code == 0
+    expect ask(process, "10") == "ok 1 x Leite 1 L: 1 in the basket at 6,00"
+    expect ask(process, "total") == "refused: 30 isn't on the price list"
+    expect ask(process, "void 30") == "ok voided 1 of 30: 0 in the basket"
+    expect ask(process, "total") == "ok basket 1-1 is still open"
+  })
+}
+
+test "a till needs a store, and a name of its own" {
+  with_shop(() => {
+    expect run_command("--store shoop till 1") == refused("shoop has no price list yet")
+    expect baskets("till ../1").exit_code == 2
+    expect ask(start_till("1"), "help") == "ok"
+    expect run_till("1", "new") == refused("till 1 is already running")
+  })
+}
