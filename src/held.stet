@@ -9,6 +9,9 @@ import ./names { BasketId, Entry, Place, TillName }
 import ./refusal { Refused }
 import ./store { Store }
 
+// Long enough for a process that's only looking at a basket, or has just parked it, to let go.
+const lock_wait = 1s
+
 pub unique type Held {
   store: Store,
   pub readonly entry: Entry,
@@ -22,6 +25,35 @@ pub fn Held.open_new(store: Store, till: TillName) -> Held {
   file = write_locked(draft, [])
   io.rename_new(draft, store.path_of(entry))
   Held { store, entry, journal: Journal.new(), file }
+}
+
+pub fn Held.resume(store: Store, id: BasketId, till: TillName) -> Held {
+  var held = lock_parked(store, id)
+  held.move_to(:open(till))
+  held
+}
+
+fn lock_parked(store: Store, id: BasketId) -> Held {
+  entry = Entry { id, place: :parked }
+  file = lock_named(store.path_of(entry)) else fail store.explain_absence(id)
+  replayed = journal.replay_whole(file.read_all()) catch journal.Damaged(damage) {
+    fail damage.refusal(id)
+  }
+
+  Held { store, entry, journal: replayed, file }
+}
+
+// Locks the file that has this name. Returns none if it's missing, or if someone else has it.
+fn lock_named(path: Path) -> io.File? {
+  file = io.open_to_write(path, create: false) catch io.Error { reason: :missing, .. } {
+    return none
+  }
+
+  file.lock(wait: lock_wait) catch io.Error { reason: :busy, .. } { return none }
+
+  // Its last owner may have renamed or replaced it since it was opened.
+  named = try io.stat(path)
+  if named.is_same_file(file.stat()) { file } else { none }
 }
 
 // A file is locked before it gets a basket's name, or a supervisor could take it for abandoned.

@@ -6,6 +6,8 @@
 import crc
 import json
 import ./basket { Basket, Event }
+import ./names { BasketId }
+import ./refusal { Refused }
 
 // What a file's first `size` bytes add up to.
 pub type Journal {
@@ -16,6 +18,10 @@ pub type Journal {
 }
 
 pub data Damaged { line_number: Int }
+
+pub fn Damaged.refusal(self, id: BasketId) -> Refused {
+  Refused { reason: "the file of {id} is damaged at line {@line_number}" }
+}
 
 pub fn Journal.new() -> Journal { Journal {} }
 

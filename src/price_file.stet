@@ -2,6 +2,7 @@
 import io
 import ./bill { Bill }
 import ./items { Code, Items }
+import ./money
 import ./prices { PriceList, Product }
 import ./refusal { Refused }
 
@@ -35,6 +36,17 @@ pub fn PriceFile.product(edit self, code: Code) -> Product {
 pub fn PriceFile.bill_for(edit self, items: Items) -> Bill {
   @refresh()
   bill.make(@list, items) catch bill.Problem(problem) { fail Refused { reason: problem.message() } }
+}
+
+// For a reply to a change that's already made, which mustn't turn into a refusal for want of a
+// price.
+pub fn PriceFile.summarize(edit self, items: Items) -> Text {
+  products = items.counts.size.with_noun("product", "products")
+  priced = @bill_for(items) catch Refused(refused) {
+    return "{products}, no total: {refused.reason}"
+  }
+
+  "{products}, R$ {money.format(priced.total)}"
 }
 
 fn parse(contents: [u8]) -> PriceList {

@@ -1,8 +1,16 @@
 // What an operator types at a till, or a scanner types for them.
 import ./items { Code, Quantity }
+import ./names { BasketId }
 import ./refusal { Refused }
 
-pub type Request = new | scan(Code, Quantity) | void(Code, Quantity) | total | park | help
+pub type Request =
+  | new
+  | scan(Code, Quantity)
+  | void(Code, Quantity)
+  | total
+  | park
+  | resume(BasketId)
+  | help
 
 pub const help = """
   new                  start a basket
@@ -10,6 +18,7 @@ pub const help = """
   void [N*]CODE        take back a scan
   total                show the itemized total
   park                 leave the basket for any till
+  resume BASKET        claim a parked basket
   """
 
 pub fn parse(line: Str) -> Request {
@@ -21,6 +30,7 @@ pub fn parse(line: Str) -> Request {
     }
     ["total"] => :total
     ["park"] => :park
+    ["resume", id] => :resume(parse_id(id))
     ["help"] => :help
     [word] if word.get(0) is some('0'..='9') => {
       (code, quantity) = parse_units(word)
@@ -28,6 +38,10 @@ pub fn parse(line: Str) -> Request {
     }
     else => fail Refused { reason: "that isn't a command; type help" }
   }
+}
+
+fn parse_id(word: Str) -> BasketId {
+  names.parse_id(word) else fail Refused { reason: "a basket is written like 3-17" }
 }
 
 fn parse_units(word: Str) -> (Code, Quantity) {
@@ -43,6 +57,17 @@ expect parse("007") == :scan("007", 1)
 expect parse("  void  12*007 ") == :void("007", 12)
 
 test "a malformed line is refused" {
-  line = each("0*10", "12*", "2*3*10", "10 20", "1,5*10", "void -1*10", "void", "new 1", "milk")
+  line = each(
+    "0*10",
+    "12*",
+    "2*3*10",
+    "10 20",
+    "1,5*10",
+    "void -1*10",
+    "void",
+    "new 1",
+    "milk",
+    "resume ../1-1",
+  )
   expect parse(line) fails Refused { .. }
 }

@@ -47,6 +47,25 @@ fn serial_after(saved: Str) -> Size? {
 
 pub fn Store.path_of(self, entry: Entry) -> Path { "{@folder}/baskets/{entry.file_name()}" }
 
+// The baskets that aren't finished, sorted by id.
+pub fn Store.entries(self) -> List<Entry> {
+  file_names = io.list_names("{@folder}/baskets") catch io.Error { reason: :missing, .. } { [] }
+  file_names.filter_map(name => names.parse_entry(name))
+}
+
+pub fn Store.find(self, id: BasketId) -> Entry? { @entries().first_where(entry => entry.id == id) }
+
+// Says why a basket couldn't be claimed.
+pub fn Store.explain_absence(self, id: BasketId) -> Refused {
+  entry = @find(id) else return Refused { reason: "there's no basket {id}" }
+  reason = match entry.place {
+    :parked => "{id} is in use; try again"
+    :open(till) => "{id} is open at till {till}"
+  }
+
+  Refused { reason }
+}
+
 // Where a journal is written before it gets its name. Each writer has just one draft, so those that
 // crashes leave don't pile up.
 pub fn Store.draft_path(self, writer: Str) -> Path { "{@folder}/baskets/.draft.{writer}" }

@@ -6,7 +6,7 @@ import ./bill { Bill }
 import ./held { Held }
 import ./items { Code, Quantity }
 import ./money
-import ./names { TillName }
+import ./names { BasketId, TillName }
 import ./price_file { PriceFile }
 import ./refusal { Refused }
 import ./request { Request }
@@ -41,6 +41,7 @@ fn Till.answer(edit self, asked: Request) -> Text {
     :void(code, quantity) => @void(code, quantity)
     :total => "{@bill().itemize()}\nok basket {@in_hand().entry.id} is still open"
     :park => @park()
+    :resume(id) => @resume(id)
     :help => "{request.help}\nok"
   }
 }
@@ -59,6 +60,12 @@ fn Till.start_basket(edit self) -> Text {
   @check_is_free()
   @held = Held.open_new(@store, @name)
   "ok started {@in_hand().entry.id}"
+}
+
+fn Till.resume(edit self, id: BasketId) -> Text {
+  @check_is_free()
+  @held = Held.resume(@store, id, @name)
+  "ok resumed {id}: {@prices.summarize(@in_hand().items())}"
 }
 
 fn Till.scan(edit self, code: Code, quantity: Quantity) -> Text {

@@ -1,5 +1,6 @@
-import server/scenarios { CommandResult, run_command, write_file }
-import ./shop { ask, baskets, refused, run_till, start_till, with_shop }
+import tasks
+import server/scenarios { CommandResult, read_file, run_command, write_file }
+import ./shop { ask, baskets, refused, run_till, start_till, till, with_shop }
 
 with scenarios
 
@@ -64,5 +65,40 @@ test "a till needs a store, and a name of its own" {
     expect baskets("till ../1").exit_code == 2
     expect ask(start_till("1"), "help") == "ok"
     expect run_till("1", "new") == refused("till 1 is already running")
+  })
+}
+
+test "a basket goes from one till to another only by being parked" {
+  with_shop(() => {
+    (first, second) = (start_till("1"), start_till("2"))
+    expect ask(first, "new") == "ok started 1-1"
+    expect ask(first, "6*10") == "ok 6 x Leite 1 L: 6 in the basket at 5,49"
+    expect ask(second, "resume 1-1") == "refused: 1-1 is open at till 1"
+    expect ask(second, "resume 1-2") == "refused: there's no basket 1-2"
+
+    expect ask(first, "park") == "ok parked 1-1"
+    expect ask(second, "resume 1-1") == "ok resumed 1-1: 1 product, R$ 32,94"
+    expect ask(second, "6*10") == "ok 6 x Leite 1 L: 12 in the basket at 4,99"
+    expect ask(first, "resume 1-1") == "refused: 1-1 is open at till 2"
+  })
+}
+
+test "of three tills that claim a basket at once, exactly one gets it" {
+  with_shop(() => {
+    _ = till("1", "new, 10")
+    tills = ["1", "2", "3"].map(name => start_till(name))
+    replies = simulate(only: [], () => tasks.map(tills, process => ask(process, "resume 1-1")))
+    expect replies.count(reply => reply == "ok resumed 1-1: 1 product, R$ 5,49") == 1
+    expect replies.count(reply => reply.starts_with("refused: 1-1 is ")) == 2
+  })
+}
+
+test "a damaged basket is refused, and left as it is" {
+  with_shop(() => {
+    _ = till("1", "new, 12*10, 20")
+    damaged = (read_file("shop/baskets/1-1.parked") else "").replace(",12]", ",13]")
+    write_file("shop/baskets/1-1.parked", damaged)
+    expect run_till("2", "resume 1-1").stdout == "refused: the file of 1-1 is damaged at line 1\n"
+    expect read_file("shop/baskets/1-1.parked") == damaged
   })
 }
