@@ -1,20 +1,29 @@
 // A basket, and the events that change it. A basket is whatever its events add up to, so a till
 // that makes them and a supervisor who replays them arrive at the same one.
 import json { Json }
+import ./bill { Bill }
 import ./items { Code, Items, Quantity }
 
-pub type Event = scanned(Code, Quantity) | voided(Code, Quantity)
+pub type Event = scanned(Code, Quantity) | voided(Code, Quantity) | closed(Bill)
 
 pub Event is Json { is_saved = true }
 
-pub type Basket { pub readonly items: Items = Items {} }
+// A closed basket keeps its bill, so that its receipt doesn't change with the prices.
+pub type Ending = closed(Bill)
 
-pub type Refusal = too_many(Code) | too_few(Code, present: Int)
+pub type Basket { pub readonly items: Items = Items {}, pub readonly ending: Ending? = none }
+  // Nothing changes a basket that has ended, so it can't be closed twice.
+  claim every method {
+    if old @ending is not none { identical(self, old self) }
+  }
+
+pub type Refusal = too_many(Code) | too_few(Code, present: Int) | has_ended
 
 pub fn Refusal.message(self) -> Text {
   match self {
     :too_many(code) => "that's too many of {code} to count"
     :too_few(code, present) => "the basket has only {present} of {code}"
+    :has_ended => "the basket is finished"
   }
 }
 
@@ -25,6 +34,7 @@ pub spec fn Event.change(self, code: Code) -> Int {
   match self {
     :scanned(scanned, quantity) => if code == scanned { quantity } else { 0 }
     :voided(voided, quantity) => if code == voided { -quantity } else { 0 }
+    :closed(_) => 0
   }
 }
 
@@ -36,16 +46,21 @@ pub fn Basket.apply(edit self, event: Event) {
     }
   }
 
-  // An event is refused only if it would take a count out of range.
-  claim if fails {
+  claim if old @ending is not none { fails }
+  claim if succeeds and event is :closed(receipt) { @ending == :closed(receipt) }
+
+  // Until then, an event is refused only if it would take a count out of range.
+  claim if fails and @ending is none {
     any code: Code {
       not 0 <= @items.count(code) + event.change(code) <= Int.max_value()
     }
   }
 
+  if @ending is not none { fail Refusal.has_ended }
   match event {
     :scanned(code, quantity) => put_in(edit @items, Items.of(code, quantity))
     :voided(code, quantity) => take_out(edit @items, Items.of(code, quantity))
+    :closed(receipt) => @ending = :closed(receipt)
   }
 }
 

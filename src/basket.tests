@@ -6,3 +6,9 @@ test "a void takes back no more than was scanned" {
   expect basket.apply(:scanned("10", Int.max_value())) fails :too_many("10")
   expect basket.items == Items.of("10", 10)
 }
+
+test "a closed basket refuses every event" (event: Event) {
+  var basket = Basket.new()
+  basket.apply(:closed(Bill { lines: [], total: 0 }))
+  expect basket.apply(event) fails :has_ended
+}

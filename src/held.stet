@@ -82,6 +82,16 @@ pub fn Held.commit(edit self, event: Event) {
 
 pub fn Held.park(take self) { @move_to(:parked) }
 
+// Files away a basket that has ended. It's a copy and a removal, since a rename between folders can
+// lose the file in a power cut on some disks. If it's interrupted, recovery does it again.
+pub fn Held.file_away(take self) {
+  require @journal.basket.ending is not none
+  claim before io.remove(_, _) { io.save returned _ }
+
+  io.save(@store.finished_path(@entry.id), @file.read_all())
+  io.remove(@store.path_of(@entry))
+}
+
 fn Held.move_to(edit self, place: Place) {
   moved = Entry { id: @entry.id, place }
   io.rename_new(@store.path_of(@entry), @store.path_of(moved))

@@ -1,5 +1,6 @@
 // What an operator types at a till, or a scanner types for them.
 import ./items { Code, Quantity }
+import ./money { Reais }
 import ./names { BasketId }
 import ./refusal { Refused }
 
@@ -10,6 +11,7 @@ pub type Request =
   | total
   | park
   | resume(BasketId)
+  | close(paid: Reais?)
   | help
 
 pub const help = """
@@ -19,6 +21,7 @@ pub const help = """
   total                show the itemized total
   park                 leave the basket for any till
   resume BASKET        claim a parked basket
+  close [AMOUNT]       finish the sale, but with AMOUNT only if that's the total
   """
 
 pub fn parse(line: Str) -> Request {
@@ -31,6 +34,8 @@ pub fn parse(line: Str) -> Request {
     ["total"] => :total
     ["park"] => :park
     ["resume", id] => :resume(parse_id(id))
+    ["close"] => :close(none)
+    ["close", amount] => :close(parse_amount(amount))
     ["help"] => :help
     [word] if word.get(0) is some('0'..='9') => {
       (code, quantity) = parse_units(word)
@@ -42,6 +47,10 @@ pub fn parse(line: Str) -> Request {
 
 fn parse_id(word: Str) -> BasketId {
   names.parse_id(word) else fail Refused { reason: "a basket is written like 3-17" }
+}
+
+fn parse_amount(word: Str) -> Reais {
+  money.parse(word) else fail Refused { reason: "an amount is written like 1234,50" }
 }
 
 fn parse_units(word: Str) -> (Code, Quantity) {

@@ -2,9 +2,12 @@
 //
 //     prices.csv        the price list
 //     baskets/          a journal for each basket, under a name that says who has it
+//     finished/         the journals of baskets that have ended
 //     tills/3.lock      locked while till 3 is running
 //     tills/3.serial    the serial number of till 3's latest basket
 import io
+import ./basket { Ending }
+import ./journal
 import ./names { BasketId, Entry, TillName }
 import ./refusal { Refused }
 
@@ -21,7 +24,7 @@ pub fn Store.open(folder: Path) -> Store {
 
 // Returns a file that reserves the till's name until it's closed, or the process ends.
 pub fn Store.sign_in(self, till: TillName) -> io.File {
-  for name in ["baskets", "tills"] { io.make_folders("{@folder}/{name}") }
+  for name in ["baskets", "finished", "tills"] { io.make_folders("{@folder}/{name}") }
   file = io.open_to_write("{@folder}/tills/{till}.lock", durable: false)
   file.lock(wait: 0s) catch io.Error { reason: :busy, .. } {
     fail Refused { reason: "till {till} is already running" }
@@ -35,17 +38,29 @@ pub fn Store.sign_in(self, till: TillName) -> io.File {
 pub fn Store.next_id(self, till: TillName) -> BasketId {
   path: Path = "{@folder}/tills/{till}.serial"
   saved = io.read_text(path) catch io.Error { reason: :missing, .. } { "0" }
-  serial = serial_after(saved) else fail Refused { reason: "tills/{till}.serial is damaged" }
-  io.save(path, "{serial}\n")
-  names.basket_id(till, serial)
-}
+  damaged = Refused { reason: "tills/{till}.serial is damaged" }
+  var serial = Size.of(saved.trim().to_int() else fail damaged) else fail damaged
 
-fn serial_after(saved: Str) -> Size? {
-  latest = try Size.of(try saved.trim().to_int())
-  Size.of(latest + 1)
+  // If the number was lost, or restored from a backup, an old receipt mustn't be overwritten.
+  loop {
+    serial = Size.of(serial + 1) else fail damaged
+    id = names.basket_id(till, serial)
+    if @find(id) is none and not io.exists(@finished_path(id)) {
+      io.save(path, "{serial}\n")
+      return id
+    }
+  }
 }
 
 pub fn Store.path_of(self, entry: Entry) -> Path { "{@folder}/baskets/{entry.file_name()}" }
+
+pub fn Store.finished_path(self, id: BasketId) -> Path { "{@folder}/finished/{id}" }
+
+pub fn Store.find_finished(self, id: BasketId) -> Ending? {
+  contents = io.read(@finished_path(id)) catch io.Error { reason: :missing, .. } { return none }
+  replayed = journal.replay_whole(contents) catch damage { fail damage.refusal(id) }
+  replayed.basket.ending else fail Refused { reason: "the file of {id} has been cut short" }
+}
 
 // The baskets that aren't finished, sorted by id.
 pub fn Store.entries(self) -> List<Entry> {
@@ -57,10 +72,13 @@ pub fn Store.find(self, id: BasketId) -> Entry? { @entries().first_where(entry =
 
 // Says why a basket couldn't be claimed.
 pub fn Store.explain_absence(self, id: BasketId) -> Refused {
-  entry = @find(id) else return Refused { reason: "there's no basket {id}" }
-  reason = match entry.place {
-    :parked => "{id} is in use; try again"
-    :open(till) => "{id} is open at till {till}"
+  reason = match @find(id)?.place {
+    some(:parked) => "{id} is in use; try again"
+    some(:open(till)) => "{id} is open at till {till}"
+    none => match @find_finished(id) {
+      some(:closed(_)) => "{id} is already closed"
+      none => "there's no basket {id}"
+    }
   }
 
   Refused { reason }

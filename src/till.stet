@@ -5,7 +5,7 @@ import printf
 import ./bill { Bill }
 import ./held { Held }
 import ./items { Code, Quantity }
-import ./money
+import ./money { Reais }
 import ./names { BasketId, TillName }
 import ./price_file { PriceFile }
 import ./refusal { Refused }
@@ -42,6 +42,7 @@ fn Till.answer(edit self, asked: Request) -> Text {
     :total => "{@bill().itemize()}\nok basket {@in_hand().entry.id} is still open"
     :park => @park()
     :resume(id) => @resume(id)
+    :close(paid) => @close(paid)
     :help => "{request.help}\nok"
   }
 }
@@ -88,4 +89,17 @@ fn Till.park(edit self) -> Text {
   id = basket.entry.id
   basket.park()
   "ok parked {id}"
+}
+
+fn Till.close(edit self, paid: Reais?) -> Text {
+  receipt = @bill()
+  if paid is some(amount) and amount != receipt.total {
+    fail Refused { reason: "the total is R$ {money.format(receipt.total)}" }
+  }
+
+  @in_hand().commit(:closed(receipt))
+  basket = @held.take() else panic("it was just committed to")
+  id = basket.entry.id
+  basket.file_away()
+  "{receipt.itemize()}\nok closed {id}"
 }

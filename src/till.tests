@@ -1,5 +1,5 @@
 import tasks
-import server/scenarios { CommandResult, read_file, run_command, write_file }
+import server/scenarios { CommandResult, read_file, remove_file, run_command, write_file }
 import ./shop { ask, baskets, refused, run_till, start_till, till, with_shop }
 
 with scenarios
@@ -100,5 +100,33 @@ test "a damaged basket is refused, and left as it is" {
     write_file("shop/baskets/1-1.parked", damaged)
     expect run_till("2", "resume 1-1").stdout == "refused: the file of 1-1 is damaged at line 1\n"
     expect read_file("shop/baskets/1-1.parked") == damaged
+  })
+}
+
+test "a basket is closed once, with a receipt" {
+  with_shop(() => {
+    expect till("1", "new, 6*20, close")[2..]
+      == ["20  Arroz 5 kg  6 x  26,00  156,00  case price", "TOTAL R$ 156,00", "ok closed 1-1"]
+    expect run_till("2", "resume 1-1, close").stdout
+      == "refused: 1-1 is already closed\nrefused: there's no basket at this till\n"
+  })
+}
+
+test "a price that changes during payment stops a close for the amount paid" {
+  with_shop(() => {
+    _ = till("1", "new, 30")
+    process = start_till("1")
+    expect ask(process, "resume 1-1") == "ok resumed 1-1: 1 product, R$ 2,15"
+    write_file("shop/prices.csv", "code;name;from;price\n30;Sal 1 kg;1;2,25\n")
+    expect ask(process, "close 2,15") == "refused: the total is R$ 2,25"
+    expect ask(process, "close 2,25") == "ok closed 1-1"
+  })
+}
+
+test "a till that has lost its serial number doesn't reuse an id" {
+  with_shop(() => {
+    _ = till("1", "new, close, new, park")
+    remove_file("shop/tills/1.serial")
+    expect till("1", "new")[0] == "ok started 1-3"
   })
 }
