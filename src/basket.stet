@@ -27,6 +27,14 @@ pub fn Refusal.message(self) -> Text {
   }
 }
 
+pub fn Event.describe(self) -> Text {
+  match self {
+    :scanned(code, quantity) => "scanned {quantity}*{code}"
+    :voided(code, quantity) => "voided {quantity}*{code}"
+    :closed(_) => "closed"
+  }
+}
+
 pub fn Basket.new() -> Basket { Basket {} }
 
 // How many units of a product an event brings in, or takes out if it's negative.

@@ -33,6 +33,22 @@ pub fn Held.resume(store: Store, id: BasketId, till: TillName) -> Held {
   held
 }
 
+// Takes a basket whose owner has died, without any line that the crash tore.
+pub fn Held.take_over(store: Store, entry: Entry) -> Held {
+  path = store.path_of(entry)
+  abandoned = lock_named(path) else fail store.explain_absence(entry.id)
+  contents = abandoned.read_all()
+  replayed = journal.replay(contents) catch damage { fail damage.refusal(entry.id) }
+
+  // After a failed sync, a line can be read that will never reach the disk. Only a new copy makes
+  // it safe to act on.
+  draft = store.draft_path(Str(entry.id))
+  file = write_locked(draft, contents[..replayed.size])
+  io.rename(draft, path)
+  abandoned.close()  // Its lock had to last until the copy had its name.
+  Held { store, entry, journal: replayed, file }
+}
+
 fn lock_parked(store: Store, id: BasketId) -> Held {
   entry = Entry { id, place: :parked }
   file = lock_named(store.path_of(entry)) else fail store.explain_absence(id)

@@ -2,10 +2,11 @@
 import cli
 import io
 import system
-import ./names { TillName }
+import ./names { BasketId, TillName }
 import ./price_file
 import ./refusal { Refused }
 import ./store { Store }
+import ./supervisor
 import ./till
 
 // Shares baskets between the tills of a store, through a folder.
@@ -15,8 +16,9 @@ data Options {
 }
 
 type Command =
-  | prices(file: cli.File)  // put a price list in force, and set up the folder if it's new
-  | till(name: TillName)    // run a till, which reads scans and commands from standard input
+  | prices(file: cli.File)     // put a price list in force, and set up the folder if it's new
+  | till(name: TillName)       // run a till, which reads scans and commands from standard input
+  | recover(basket: BasketId)  // park a dead till's basket, up to its last confirmed scan
 
 Options is cli.Cli { store as "-s --store FOLDER", command as "COMMAND" }
 
@@ -30,6 +32,7 @@ fn run(folder: Path, command: Command) -> u8 {
       io.write_stdout("{list.products.size.with_noun("product", "products")} priced\n")
     }
     :till(name) => if not till.run(Store.open(folder), name) { return exit_refused }
+    :recover(id) => io.write_stdout(supervisor.recover(Store.open(folder), id))
   }
 
   0

@@ -1,0 +1,30 @@
+// The commands that a supervisor runs beside the tills. Each returns what to print.
+import ./held { Held }
+import ./names { BasketId }
+import ./price_file { PriceFile }
+import ./refusal { Refused }
+import ./store { Store }
+
+// Takes a basket from a dead till, and puts it where its journal says that it belongs. It can be
+// interrupted at any point, and run again.
+pub fn recover(store: Store, id: BasketId) -> Text {
+  entry = store.find(id) else fail store.explain_absence(id)
+  if entry.place is :parked {
+    fail Refused { reason: "{id} is parked, so any till can resume it" }
+  }
+
+  basket = Held.take_over(store, entry)
+  last_change = basket.journal.last_event?.describe() else "none"
+  match copy basket.journal.basket.ending {
+    some(:closed(receipt)) => {
+      basket.file_away()
+      "{id} had been closed\n{receipt.itemize()}\n"
+    }
+    none => {
+      var prices = PriceFile.in_store(store.folder)
+      summary = prices.summarize(basket.items())
+      basket.park()
+      "recovered and parked {id}: {summary}\nlast change: {last_change}\n"
+    }
+  }
+}

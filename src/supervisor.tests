@@ -1,0 +1,66 @@
+import tasks
+import server/scenarios { CommandResult, power_loss, read_file, write_file }
+import ./shop { ask, baskets, refused, run_till, start_till, till, with_shop }
+
+with scenarios
+
+// Leaves basket 1-1 with a till that has been killed.
+fn abandon_basket() {
+  process = start_till("1")
+  for line in ["new", "12*10", "20"] { expect ask(process, line).starts_with("ok") }
+  process.signal(:kill)
+  _ = process.wait_for_exit(1s)
+}
+
+const recovered = CommandResult {
+  stdout: "recovered and parked 1-1: 2 products, R$ 88,78\nlast change: scanned 1*20\n",
+}
+
+test "a dead till's basket is recovered up to its last confirmed scan" {
+  with_shop(() => {
+    abandon_basket()
+    if each(false, true) { power_loss() }
+    expect baskets("recover 1-1") == recovered
+    expect baskets("recover 1-1") == refused("1-1 is parked, so any till can resume it")
+    expect till("2", "resume 1-1, close 88,78").last() == "ok closed 1-1"
+    expect baskets("recover 1-1") == refused("1-1 is already closed")
+  })
+}
+
+test "a scan that was half written is dropped, and the basket can be added to" {
+  with_shop(() => {
+    abandon_basket()
+    path = "shop/baskets/1-1.open.1"
+    write_file(path, ((read_file(path) else "").bytes) + `0badc0de {"scanned":["3`)
+    expect baskets("recover 1-1") == recovered
+    expect till("2", "resume 1-1, 30, park, resume 1-1")[3]
+      == "ok resumed 1-1: 3 products, R$ 90,93"
+  })
+}
+
+test "a basket isn't taken from a till that's alive" {
+  with_shop(() => {
+    process = start_till("1")
+    expect ask(process, "new") == "ok started 1-1"
+    expect baskets("recover 1-1") == refused("1-1 is open at till 1")
+    expect ask(process, "park") == "ok parked 1-1"
+  })
+}
+
+test "two supervisors and a till race for a dead till's basket" {
+  with_shop(() => {
+    abandon_basket()
+    (first, second, checkout) = simulate(only: [], () => {
+      tasks.all(
+        () => baskets("recover 1-1"),
+        () => baskets("recover 1-1"),
+        () => run_till("2", "resume 1-1, 30"),
+      )
+    })
+
+    expect [first, second].count(run => run == recovered) == 1
+    expect [first, second].count(run => run.exit_code == 1) == 1
+    expected = if checkout.exit_code == 0 { "3 products, R$ 90,93" } else { "2 products, R$ 88,78" }
+    expect till("3", "resume 1-1")[0] == "ok resumed 1-1: {expected}"
+  })
+}
