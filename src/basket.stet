@@ -3,15 +3,25 @@
 import json { Json }
 import ./bill { Bill }
 import ./items { Code, Items, Quantity }
+import ./names { BasketId }
 
-pub type Event = scanned(Code, Quantity) | voided(Code, Quantity) | closed(Bill)
+pub type Event =
+  | scanned(Code, Quantity)
+  | voided(Code, Quantity)
+  | took_in(BasketId, Items)  // All of another basket's items came here.
+  | joined_into(BasketId)     // This is the other basket's side of that.
+  | closed(Bill)
 
 pub Event is Json { is_saved = true }
 
 // A closed basket keeps its bill, so that its receipt doesn't change with the prices.
-pub type Ending = closed(Bill)
+pub type Ending = closed(Bill) | joined_into(BasketId)
 
-pub type Basket { pub readonly items: Items = Items {}, pub readonly ending: Ending? = none }
+pub type Basket {
+  pub readonly items: Items = Items {},
+  pub readonly ending: Ending? = none,
+  pub readonly taken_in: Set<BasketId> = Set(),
+}
   // Nothing changes a basket that has ended, so it can't be closed twice.
   claim every method {
     if old @ending is not none { identical(self, old self) }
@@ -31,6 +41,8 @@ pub fn Event.describe(self) -> Text {
   match self {
     :scanned(code, quantity) => "scanned {quantity}*{code}"
     :voided(code, quantity) => "voided {quantity}*{code}"
+    :took_in(id, _) => "took in {id}"
+    :joined_into(id) => "joined into {id}"
     :closed(_) => "closed"
   }
 }
@@ -38,10 +50,12 @@ pub fn Event.describe(self) -> Text {
 pub fn Basket.new() -> Basket { Basket {} }
 
 // How many units of a product an event brings in, or takes out if it's negative.
-pub spec fn Event.change(self, code: Code) -> Int {
+pub spec fn Event.change(self, had: Items, code: Code) -> Int {
   match self {
     :scanned(scanned, quantity) => if code == scanned { quantity } else { 0 }
     :voided(voided, quantity) => if code == voided { -quantity } else { 0 }
+    :took_in(_, items) => items.count(code)
+    :joined_into(_) => -had.count(code)
     :closed(_) => 0
   }
 }
@@ -50,7 +64,7 @@ pub fn Basket.apply(edit self, event: Event) {
   claim if fails { identical(self, old self) }
   claim if succeeds {
     every code: Code {
-      @items.count(code) == (old @items).count(code) + event.change(code)
+      @items.count(code) == (old @items).count(code) + event.change(old @items, code)
     }
   }
 
@@ -60,7 +74,7 @@ pub fn Basket.apply(edit self, event: Event) {
   // Until then, an event is refused only if it would take a count out of range.
   claim if fails and @ending is none {
     any code: Code {
-      not 0 <= @items.count(code) + event.change(code) <= Int.max_value()
+      not 0 <= @items.count(code) + event.change(@items, code) <= Int.max_value()
     }
   }
 
@@ -68,6 +82,11 @@ pub fn Basket.apply(edit self, event: Event) {
   match event {
     :scanned(code, quantity) => put_in(edit @items, Items.of(code, quantity))
     :voided(code, quantity) => take_out(edit @items, Items.of(code, quantity))
+    :took_in(id, items) => {
+      put_in(edit @items, items)
+      @taken_in.add(id)
+    }
+    :joined_into(id) => (@items, @ending) = (Items {}, :joined_into(id))
     :closed(receipt) => @ending = :closed(receipt)
   }
 }

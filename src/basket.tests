@@ -11,4 +11,5 @@ test "a closed basket refuses every event" (event: Event) {
   var basket = Basket.new()
   basket.apply(:closed(Bill { lines: [], total: 0 }))
   expect basket.apply(event) fails :has_ended
+  expect basket.apply(:joined_into("1-1")) fails :has_ended
 }

@@ -28,7 +28,7 @@ pub fn Held.open_new(store: Store, till: TillName) -> Held {
 }
 
 pub fn Held.resume(store: Store, id: BasketId, till: TillName) -> Held {
-  var held = lock_parked(store, id)
+  var held = Held.lock_parked(store, id)
   held.move_to(:open(till))
   held
 }
@@ -49,13 +49,15 @@ pub fn Held.take_over(store: Store, entry: Entry) -> Held {
   Held { store, entry, journal: replayed, file }
 }
 
-fn lock_parked(store: Store, id: BasketId) -> Held {
+pub fn Held.lock_parked(store: Store, id: BasketId) -> Held {
   entry = Entry { id, place: :parked }
   file = lock_named(store.path_of(entry)) else fail store.explain_absence(id)
   replayed = journal.replay_whole(file.read_all()) catch journal.Damaged(damage) {
     fail damage.refusal(id)
   }
 
+  // This happens only if someone has put a finished basket's file back.
+  if replayed.basket.ending is not none { fail Refused { reason: "{id} is finished" } }
   Held { store, entry, journal: replayed, file }
 }
 
@@ -108,7 +110,7 @@ pub fn Held.file_away(take self) {
   io.remove(@store.path_of(@entry))
 }
 
-fn Held.move_to(edit self, place: Place) {
+pub fn Held.move_to(edit self, place: Place) {
   moved = Entry { id: @entry.id, place }
   io.rename_new(@store.path_of(@entry), @store.path_of(moved))
   @entry = moved

@@ -1,3 +1,5 @@
+import ./items
+
 const sample: List<Event> = [:scanned("10", 12), :scanned("20", 1), :voided("10", 2)]
 
 // Returns the journal and its file's contents, leaving out the events that are refused.
@@ -11,7 +13,7 @@ fn written(events: [Event]) -> (Journal, List<u8>) {
 }
 
 test "a file replays to the basket that wrote it" (events: List<Event>) {
-  (journal, contents) = written(events)
+  (journal, contents) = written([Event.took_in("2-1", items.Items.of("10", 3))] + events)
   expect replay_whole(contents) == journal
 }
 

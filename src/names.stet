@@ -7,8 +7,9 @@ pub type TillName = distinct Text where is_till_name(Str(it)), "must be letters 
 pub type BasketId = distinct Text where is_basket_id(Str(it)), "must be like 3-17"
 
 pub type Place =
-  | parked          // Any till may claim it.
-  | open(TillName)  // That till has it, unless the till has died.
+  | parked             // Any till may claim it.
+  | open(TillName)     // That till has it, unless the till has died.
+  | joining(BasketId)  // It's on its way into that basket, whose journal says if it has arrived.
 
 pub data Entry { id: BasketId, place: Place }
 
@@ -35,6 +36,7 @@ pub fn Entry.file_name(self) -> Text {
   match @place {
     :parked => "{@id}.parked"
     :open(till) => "{@id}.open.{till}"
+    :joining(target) => "{@id}.joining.{target}"
   }
 }
 
@@ -44,6 +46,7 @@ pub fn parse_entry(file_name: Str) -> Entry? {
   place: Place = match rest.split('.').list() {
     ["parked"] => :parked
     ["open", till] => :open(try parse_till(till))
+    ["joining", target] => :joining(try parse_id(target))
     else => return none
   }
 
@@ -51,7 +54,11 @@ pub fn parse_entry(file_name: Str) -> Entry? {
 }
 
 test "a file's name reads back" {
-  entry = Entry { id: "caixa3-17", place: each(Place.parked, Place.open("4")) }
+  entry = Entry {
+    id: "caixa3-17",
+    place: each(Place.parked, Place.open("4"), Place.joining("4-1")),
+  }
+
   expect parse_entry(entry.file_name()) == entry
 }
 

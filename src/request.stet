@@ -11,6 +11,7 @@ pub type Request =
   | total
   | park
   | resume(BasketId)
+  | join(BasketId)
   | close(paid: Reais?)
   | help
 
@@ -21,6 +22,7 @@ pub const help = """
   total                show the itemized total
   park                 leave the basket for any till
   resume BASKET        claim a parked basket
+  join BASKET          move all of a parked basket into this one
   close [AMOUNT]       finish the sale, but with AMOUNT only if that's the total
   """
 
@@ -34,6 +36,7 @@ pub fn parse(line: Str) -> Request {
     ["total"] => :total
     ["park"] => :park
     ["resume", id] => :resume(parse_id(id))
+    ["join", id] => :join(parse_id(id))
     ["close"] => :close(none)
     ["close", amount] => :close(parse_amount(amount))
     ["help"] => :help

@@ -33,6 +33,13 @@ pub fn till(name: Str, lines: Str) -> List<Text> {
   run.stdout.lines().map(line => copy line)
 }
 
+// Parks three carts at three tills, as baskets 1-1, 2-1 and 3-1.
+pub fn park_three_carts() {
+  _ = till("1", "new, 5*10, 30")
+  _ = till("2", "new, 7*10, 2*20")
+  _ = till("3", "new, 4*20")
+}
+
 pub fn start_till(name: Str) -> HostProcess { start_command("--store shop till {name}") }
 
 // Types a line at a running till, and returns the last line of its reply.

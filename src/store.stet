@@ -75,8 +75,11 @@ pub fn Store.explain_absence(self, id: BasketId) -> Refused {
   reason = match @find(id)?.place {
     some(:parked) => "{id} is in use; try again"
     some(:open(till)) => "{id} is open at till {till}"
+    some(:joining(target)) =>
+      "{id} is being joined into {target}; if that's stuck, recover {target}"
     none => match @find_finished(id) {
       some(:closed(_)) => "{id} is already closed"
+      some(:joined_into(target)) => "{id} was joined into {target}"
       none => "there's no basket {id}"
     }
   }

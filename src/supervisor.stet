@@ -4,6 +4,7 @@ import ./names { BasketId }
 import ./price_file { PriceFile }
 import ./refusal { Refused }
 import ./store { Store }
+import ./transfer
 
 // Takes a basket from a dead till, and puts it where its journal says that it belongs. It can be
 // interrupted at any point, and run again.
@@ -13,18 +14,22 @@ pub fn recover(store: Store, id: BasketId) -> Text {
     fail Refused { reason: "{id} is parked, so any till can resume it" }
   }
 
+  if entry.place is not :open(_) { fail store.explain_absence(id) }
+
   basket = Held.take_over(store, entry)
+  settled = transfer.settle_interrupted(store, basket)
   last_change = basket.journal.last_event?.describe() else "none"
   match copy basket.journal.basket.ending {
     some(:closed(receipt)) => {
       basket.file_away()
       "{id} had been closed\n{receipt.itemize()}\n"
     }
+    some(:joined_into(_)) => fail Refused { reason: "{id} is finished" }
     none => {
       var prices = PriceFile.in_store(store.folder)
       summary = prices.summarize(basket.items())
       basket.park()
-      "recovered and parked {id}: {summary}\nlast change: {last_change}\n"
+      "{settled}recovered and parked {id}: {summary}\nlast change: {last_change}\n"
     }
   }
 }

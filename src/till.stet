@@ -11,6 +11,7 @@ import ./price_file { PriceFile }
 import ./refusal { Refused }
 import ./request { Request }
 import ./store { Store }
+import ./transfer
 
 unique type Till { store: Store, name: TillName, prices: PriceFile, held: Held? = none }
 
@@ -42,6 +43,7 @@ fn Till.answer(edit self, asked: Request) -> Text {
     :total => "{@bill().itemize()}\nok basket {@in_hand().entry.id} is still open"
     :park => @park()
     :resume(id) => @resume(id)
+    :join(id) => @join(id)
     :close(paid) => @close(paid)
     :help => "{request.help}\nok"
   }
@@ -89,6 +91,11 @@ fn Till.park(edit self) -> Text {
   id = basket.entry.id
   basket.park()
   "ok parked {id}"
+}
+
+fn Till.join(edit self, id: BasketId) -> Text {
+  transfer.join(@store, edit @in_hand(), id)
+  "ok joined {id} into {@in_hand().entry.id}: {@prices.summarize(@in_hand().items())}"
 }
 
 fn Till.close(edit self, paid: Reais?) -> Text {
