@@ -8,8 +8,10 @@ import ./names { BasketId }
 pub type Event =
   | scanned(Code, Quantity)
   | voided(Code, Quantity)
-  | took_in(BasketId, Items)  // All of another basket's items came here.
-  | joined_into(BasketId)     // This is the other basket's side of that.
+  | took_in(BasketId, Items)     // All of another basket's items came here.
+  | joined_into(BasketId)        // This is the other basket's side of that.
+  | gave_up(BasketId, Items)     // These items left, to start another basket.
+  | split_from(BasketId, Items)  // This is the other basket's side of that.
   | closed(Bill)
 
 pub Event is Json { is_saved = true }
@@ -21,6 +23,7 @@ pub type Basket {
   pub readonly items: Items = Items {},
   pub readonly ending: Ending? = none,
   pub readonly taken_in: Set<BasketId> = Set(),
+  pub readonly split_off: Set<BasketId> = Set(),
 }
   // Nothing changes a basket that has ended, so it can't be closed twice.
   claim every method {
@@ -43,6 +46,8 @@ pub fn Event.describe(self) -> Text {
     :voided(code, quantity) => "voided {quantity}*{code}"
     :took_in(id, _) => "took in {id}"
     :joined_into(id) => "joined into {id}"
+    :gave_up(id, _) => "split off {id}"
+    :split_from(id, _) => "split from {id}"
     :closed(_) => "closed"
   }
 }
@@ -54,7 +59,8 @@ pub spec fn Event.change(self, had: Items, code: Code) -> Int {
   match self {
     :scanned(scanned, quantity) => if code == scanned { quantity } else { 0 }
     :voided(voided, quantity) => if code == voided { -quantity } else { 0 }
-    :took_in(_, items) => items.count(code)
+    :took_in(_, items) | :split_from(_, items) => items.count(code)
+    :gave_up(_, items) => -items.count(code)
     :joined_into(_) => -had.count(code)
     :closed(_) => 0
   }
@@ -87,6 +93,11 @@ pub fn Basket.apply(edit self, event: Event) {
       @taken_in.add(id)
     }
     :joined_into(id) => (@items, @ending) = (Items {}, :joined_into(id))
+    :gave_up(id, items) => {
+      take_out(edit @items, items)
+      @split_off.add(id)
+    }
+    :split_from(_, items) => put_in(edit @items, items)
     :closed(receipt) => @ending = :closed(receipt)
   }
 }

@@ -19,8 +19,9 @@ pub unique type Held {
   file: io.File,
 }
 
-pub fn Held.open_new(store: Store, till: TillName) -> Held {
-  entry = Entry { id: store.next_id(till), place: :open(till) }
+// Makes an empty basket, with one of the till's ids.
+pub fn Held.create(store: Store, till: TillName, place: Place) -> Held {
+  entry = Entry { id: store.next_id(till), place }
   draft = store.draft_path(Str(till))
   file = write_locked(draft, [])
   io.rename_new(draft, store.path_of(entry))
@@ -109,6 +110,8 @@ pub fn Held.file_away(take self) {
   io.save(@store.finished_path(@entry.id), @file.read_all())
   io.remove(@store.path_of(@entry))
 }
+
+pub fn Held.discard(take self) { io.remove(@store.path_of(@entry)) }
 
 pub fn Held.move_to(edit self, place: Place) {
   moved = Entry { id: @entry.id, place }

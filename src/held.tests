@@ -10,7 +10,7 @@ fn new_store() -> Store {
 test "a parked basket has its events, even after a power cut" {
   store = new_store()
   _signed_in = store.sign_in("3")
-  var held = Held.open_new(store, "3")
+  var held = Held.create(store, "3", :open("3"))
   held.commit(:scanned("10", 12))
   expect held.commit(:voided("10", 13)) fails Refused { .. }
   held.park()

@@ -7,9 +7,10 @@ pub type TillName = distinct Text where is_till_name(Str(it)), "must be letters 
 pub type BasketId = distinct Text where is_basket_id(Str(it)), "must be like 3-17"
 
 pub type Place =
-  | parked             // Any till may claim it.
-  | open(TillName)     // That till has it, unless the till has died.
-  | joining(BasketId)  // It's on its way into that basket, whose journal says if it has arrived.
+  | parked               // Any till may claim it.
+  | open(TillName)       // That till has it, unless the till has died.
+  | joining(BasketId)    // That basket's journal says whether it has been joined in.
+  | splitting(BasketId)  // That basket's journal says whether it has been split off.
 
 pub data Entry { id: BasketId, place: Place }
 
@@ -37,6 +38,7 @@ pub fn Entry.file_name(self) -> Text {
     :parked => "{@id}.parked"
     :open(till) => "{@id}.open.{till}"
     :joining(target) => "{@id}.joining.{target}"
+    :splitting(source) => "{@id}.splitting.{source}"
   }
 }
 
@@ -47,6 +49,7 @@ pub fn parse_entry(file_name: Str) -> Entry? {
     ["parked"] => :parked
     ["open", till] => :open(try parse_till(till))
     ["joining", target] => :joining(try parse_id(target))
+    ["splitting", source] => :splitting(try parse_id(source))
     else => return none
   }
 
@@ -56,7 +59,7 @@ pub fn parse_entry(file_name: Str) -> Entry? {
 test "a file's name reads back" {
   entry = Entry {
     id: "caixa3-17",
-    place: each(Place.parked, Place.open("4"), Place.joining("4-1")),
+    place: each(Place.parked, Place.open("4"), Place.joining("4-1"), Place.splitting("4-1")),
   }
 
   expect parse_entry(entry.file_name()) == entry

@@ -1,5 +1,6 @@
 // What an operator types at a till, or a scanner types for them.
-import ./items { Code, Quantity }
+import ./basket
+import ./items { Code, Items, Quantity }
 import ./money { Reais }
 import ./names { BasketId }
 import ./refusal { Refused }
@@ -12,6 +13,7 @@ pub type Request =
   | park
   | resume(BasketId)
   | join(BasketId)
+  | split(Items)
   | close(paid: Reais?)
   | help
 
@@ -23,11 +25,13 @@ pub const help = """
   park                 leave the basket for any till
   resume BASKET        claim a parked basket
   join BASKET          move all of a parked basket into this one
+  split [N*]CODE ...   move these items to a new basket, and park that
   close [AMOUNT]       finish the sale, but with AMOUNT only if that's the total
   """
 
 pub fn parse(line: Str) -> Request {
-  match line.words().list() {
+  words = line.words().list()
+  match words {
     ["new"] => :new
     ["void", word] => {
       (code, quantity) = parse_units(word)
@@ -37,6 +41,7 @@ pub fn parse(line: Str) -> Request {
     ["park"] => :park
     ["resume", id] => :resume(parse_id(id))
     ["join", id] => :join(parse_id(id))
+    ["split", _, ..] => :split(parse_items(words[1..]))
     ["close"] => :close(none)
     ["close", amount] => :close(parse_amount(amount))
     ["help"] => :help
@@ -54,6 +59,21 @@ fn parse_id(word: Str) -> BasketId {
 
 fn parse_amount(word: Str) -> Reais {
   money.parse(word) else fail Refused { reason: "an amount is written like 1234,50" }
+}
+
+fn parse_items(words: [Str]) -> Items {
+  var all = Items {}
+  for word in words {
+    (code, quantity) = parse_units(word)
+    more = Items.of(code, quantity)
+    if all.find_overflow(more) is not none {
+      fail Refused { reason: basket.Refusal.too_many(code).message() }
+    }
+
+    all.add(more)
+  }
+
+  all
 }
 
 fn parse_units(word: Str) -> (Code, Quantity) {
@@ -79,6 +99,8 @@ test "a malformed line is refused" {
     "void",
     "new 1",
     "milk",
+    "split",
+    "split 10 {Int.max_value()}*10",
     "resume ../1-1",
   )
   expect parse(line) fails Refused { .. }

@@ -77,6 +77,8 @@ pub fn Store.explain_absence(self, id: BasketId) -> Refused {
     some(:open(till)) => "{id} is open at till {till}"
     some(:joining(target)) =>
       "{id} is being joined into {target}; if that's stuck, recover {target}"
+    some(:splitting(source)) =>
+      "{id} is being split from {source}; if that's stuck, recover {source}"
     none => match @find_finished(id) {
       some(:closed(_)) => "{id} is already closed"
       some(:joined_into(target)) => "{id} was joined into {target}"

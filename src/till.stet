@@ -4,7 +4,7 @@ import io
 import printf
 import ./bill { Bill }
 import ./held { Held }
-import ./items { Code, Quantity }
+import ./items { Code, Items, Quantity }
 import ./money { Reais }
 import ./names { BasketId, TillName }
 import ./price_file { PriceFile }
@@ -44,6 +44,7 @@ fn Till.answer(edit self, asked: Request) -> Text {
     :park => @park()
     :resume(id) => @resume(id)
     :join(id) => @join(id)
+    :split(part) => @split(part)
     :close(paid) => @close(paid)
     :help => "{request.help}\nok"
   }
@@ -61,7 +62,7 @@ fn Till.check_is_free(self) {
 
 fn Till.start_basket(edit self) -> Text {
   @check_is_free()
-  @held = Held.open_new(@store, @name)
+  @held = Held.create(@store, @name, :open(@name))
   "ok started {@in_hand().entry.id}"
 }
 
@@ -96,6 +97,14 @@ fn Till.park(edit self) -> Text {
 fn Till.join(edit self, id: BasketId) -> Text {
   transfer.join(@store, edit @in_hand(), id)
   "ok joined {id} into {@in_hand().entry.id}: {@prices.summarize(@in_hand().items())}"
+}
+
+fn Till.split(edit self, part: Items) -> Text {
+  id = transfer.split(@store, @name, edit @in_hand(), part)
+  """
+    left in {@in_hand().entry.id}: {@prices.summarize(@in_hand().items())}
+    ok split off and parked {id}: {@prices.summarize(part)}
+    """
 }
 
 fn Till.close(edit self, paid: Reais?) -> Text {

@@ -6,9 +6,10 @@
 // 3. The other basket is settled: it goes where this journal says that it belongs.
 //
 // After a crash, recovery does step 3, which finishes the move or undoes it.
-import ./basket { Basket }
+import ./basket { Basket, Event }
 import ./held { Held }
-import ./names { BasketId, Entry }
+import ./items { Items }
+import ./names { BasketId, Entry, TillName }
 import ./refusal { Refused }
 import ./store { Store }
 
@@ -16,21 +17,40 @@ import ./store { Store }
 pub table Outcome | wording: Str {
   join_made       | "was joined in"
   join_undone     | "wasn't joined in, and is parked again"
+  split_made      | "was split off, and is parked"
+  split_undone    | "wasn't split off"
 }
 
-pub fn outcome(decider: Basket, tied: Entry) -> Outcome {
-  if decider.taken_in.has(tied.id) { :join_made } else { :join_undone }
+fn outcome(decider: Basket, tied: Entry) -> Outcome {
+  match tied.place {
+    :joining(_) => if decider.taken_in.has(tied.id) { :join_made } else { :join_undone }
+    :splitting(_) => if decider.split_off.has(tied.id) { :split_made } else { :split_undone }
+    :parked | :open(_) => panic("only a basket that's tied to another is settled")
+  }
 }
 
 pub fn join(store: Store, edit target: Held, id: BasketId) {
   var source = Held.lock_parked(store, id)
   source.move_to(:joining(target.entry.id))
-  target.commit(:took_in(id, source.items())) catch Refused(refused) {
-    _ = settle(target, source)
+  decide(edit target, :took_in(id, source.items()), source)
+}
+
+// Returns the id of the new basket, which is parked.
+pub fn split(store: Store, till: TillName, edit source: Held, part: Items) -> BasketId {
+  var target = Held.create(store, till, :splitting(source.entry.id))
+  target.commit(:split_from(source.entry.id, part))
+  id = target.entry.id
+  decide(edit source, :gave_up(id, part), target)
+  id
+}
+
+fn decide(edit decider: Held, event: Event, take tied: Held) {
+  decider.commit(event) catch Refused(refused) {
+    _ = settle(decider, tied)
     fail refused
   }
 
-  _ = settle(target, source)
+  _ = settle(decider, tied)
 }
 
 fn settle(decider: Held, take tied: Held) -> Outcome {
@@ -40,7 +60,8 @@ fn settle(decider: Held, take tied: Held) -> Outcome {
       if tied.journal.basket.ending is none { tied.commit(:joined_into(decider.entry.id)) }
       tied.file_away()
     }
-    :join_undone => tied.park()
+    :join_undone | :split_made => tied.park()
+    :split_undone => tied.discard()
   }
 
   decided
@@ -48,9 +69,10 @@ fn settle(decider: Held, take tied: Held) -> Outcome {
 
 // Settles whatever a crash left tied to this basket, and returns a line about each.
 pub fn settle_interrupted(store: Store, decider: Held) -> Text {
+  id = decider.entry.id
   var report = ""
   for entry in store.entries() {
-    if entry.place != :joining(decider.entry.id) { continue }
+    if entry.place != :joining(id) and entry.place != :splitting(id) { continue }
     decided = settle(decider, Held.take_over(store, entry))
     report.add("{entry.id} {decided.wording}\n")
   }

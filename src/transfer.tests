@@ -58,3 +58,23 @@ test "of two tills that join the same basket at once, exactly one gets it" {
     expect till("4", "resume 1-1, join 2-1")[1] == "ok joined 2-1 into 1-1: 3 products, R$ 218,03"
   })
 }
+
+test "a split reprices both parts, and joining them again restores the total" {
+  with_shop(() => {
+    expect till("1", "new, 24*10, 20, split 3*10 20 2*10, park")[3..5]
+      == ["left in 1-1: 1 product, R$ 94,81", "ok split off and parked 1-2: 2 products, R$ 56,35"]
+    expect till("2", "resume 1-2, join 1-1")[1] == "ok joined 1-1 into 1-2: 2 products, R$ 136,90"
+  })
+}
+
+test "a split of more than is there makes no basket" {
+  with_shop(() => {
+    expect run_till("1", "new, 5*10, split 6*10, park, resume 1-2, resume 1-1").stdout.lines()[2..6]
+      == [
+        "refused: the basket has only 5 of 10",
+        "ok parked 1-1",
+        "refused: there's no basket 1-2",
+        "ok resumed 1-1: 1 product, R$ 27,45",
+      ]
+  })
+}
