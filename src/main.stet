@@ -7,6 +7,7 @@ import ./price_file
 import ./refusal { Refused }
 import ./store { Store }
 import ./supervisor
+import ./survey
 import ./till
 
 // Shares baskets between the tills of a store, through a folder.
@@ -18,6 +19,8 @@ data Options {
 type Command =
   | prices(file: cli.File)     // put a price list in force, and set up the folder if it's new
   | till(name: TillName)       // run a till, which reads scans and commands from standard input
+  | list                       // list the baskets that aren't finished
+  | show(basket: BasketId)     // print a basket's itemized total, or its receipt
   | recover(basket: BasketId)  // park a dead till's basket, up to its last confirmed scan
 
 Options is cli.Cli { store as "-s --store FOLDER", command as "COMMAND" }
@@ -32,6 +35,8 @@ fn run(folder: Path, command: Command) -> u8 {
       io.write_stdout("{list.products.size.with_noun("product", "products")} priced\n")
     }
     :till(name) => if not till.run(Store.open(folder), name) { return exit_refused }
+    :list => io.write_stdout(survey.list(Store.open(folder)))
+    :show(id) => io.write_stdout(survey.show(Store.open(folder), id))
     :recover(id) => io.write_stdout(supervisor.recover(Store.open(folder), id))
   }
 

@@ -1,4 +1,4 @@
-// The commands that a supervisor runs beside the tills. Each returns what to print.
+// Recovery of a dead till's basket.
 import ./held { Held }
 import ./names { BasketId }
 import ./price_file { PriceFile }
@@ -7,7 +7,7 @@ import ./store { Store }
 import ./transfer
 
 // Takes a basket from a dead till, and puts it where its journal says that it belongs. It can be
-// interrupted at any point, and run again.
+// interrupted at any point, and run again. Returns what to print.
 pub fn recover(store: Store, id: BasketId) -> Text {
   entry = store.find(id) else fail store.explain_absence(id)
   if entry.place is :parked {

@@ -1,0 +1,95 @@
+// Shows baskets without claiming them, so that looking never holds up a till.
+import io
+import unicode
+import ./basket { Basket, Ending }
+import ./journal
+import ./names { BasketId, Entry }
+import ./price_file { PriceFile }
+import ./refusal { Refused }
+import ./store { Store }
+
+data Sighting { entry: Entry, is_abandoned: Bool, contents: List<u8> }
+
+// A line for each basket that isn't finished.
+pub fn list(store: Store) -> Text {
+  var prices = PriceFile.in_store(store.folder), rows = List<List<Text>>()
+  for seen in look(store, _ => true) {
+    summary = match seen.entry.place {
+      :parked | :open(_) => prices.summarize(seen.replay().items) catch Refused(refused) {
+        refused.reason
+      }
+      // Its items may be counted in the other basket.
+      :joining(_) | :splitting(_) => ""
+    }
+
+    rows.push([Text(seen.entry.id), seen.status(), summary])
+  }
+
+  unicode.format_table(rows, [])
+}
+
+// A basket's itemized total, or its receipt if it's closed.
+pub fn show(store: Store, id: BasketId) -> Text {
+  [seen, ..] = look(store, entry => entry.id == id)
+    else return describe_ending(id, store.find_finished(id) else fail store.explain_absence(id))
+
+  if seen.entry.place is :joining(_) | :splitting(_) { fail store.explain_absence(id) }
+  found = seen.replay()
+  if found.ending is some(ending) { return describe_ending(id, ending) }
+
+  var prices = PriceFile.in_store(store.folder)
+  "{id} is {seen.status()}\n{prices.bill_for(found.items).itemize()}\n"
+}
+
+fn describe_ending(id: BasketId, ending: Ending) -> Text {
+  match ending {
+    :closed(receipt) => "{id} is closed\n{receipt.itemize()}\n"
+    :joined_into(target) => "{id} was joined into {target}\n"
+  }
+}
+
+// Items only change baskets while a file changes its name. So this starts again if any name has
+// changed meanwhile, and doesn't see a join's items in both baskets.
+fn look(store: Store, is_wanted: fn(Entry) -> Bool) -> List<Sighting> {
+  loop {
+    entries = store.entries()
+    wanted = entries.filter(is_wanted)
+    seen = wanted.filter_map(entry => look_at(store, entry))
+    if store.entries() == entries { return seen }
+  }
+}
+
+fn look_at(store: Store, entry: Entry) -> Sighting? {
+  file = io.open(store.path_of(entry)) catch io.Error { reason: :missing, .. } { return none }
+  is_abandoned = entry.place is :open(_) and not is_locked(file)
+  contents = file.read_exact(0, file.size()) else fail file.error(:changed)
+  Sighting { entry, is_abandoned, contents }
+}
+
+fn is_locked(file: io.File) -> Bool {
+  file.lock(wait: 0s, shared: true) catch io.Error { reason: :busy, .. } { return true }
+  file.unlock()
+  false
+}
+
+fn Sighting.replay(self) -> Basket {
+  is_parked = @entry.place is :parked
+  replayed = (if is_parked {
+    journal.replay_whole(@contents)
+  } else {
+    journal.replay(@contents)
+  }) catch damage {
+    fail damage.refusal(@entry.id)
+  }
+
+  replayed.basket
+}
+
+fn Sighting.status(self) -> Text {
+  match @entry.place {
+    :parked => "parked"
+    :open(till) => if @is_abandoned { "abandoned by till {till}" } else { "open at till {till}" }
+    :joining(target) => "being joined into {target}"
+    :splitting(source) => "being split from {source}"
+  }
+}

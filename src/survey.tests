@@ -1,0 +1,52 @@
+import tasks
+import server/scenarios { CommandResult, write_file }
+import ./shop { ask, baskets, park_three_carts, refused, start_till, till, with_shop }
+
+with scenarios
+
+test "the list tells a live till from a dead one" {
+  with_shop(() => {
+    expect baskets("list") == CommandResult {}
+    park_three_carts()
+    (alive, dead) = (start_till("2"), start_till("3"))
+    expect ask(alive, "resume 2-1").starts_with("ok") and ask(dead, "resume 3-1").starts_with("ok")
+    dead.signal(:kill)
+    _ = dead.wait_for_exit(1s)
+    write_file("shop/baskets/4-1.parked", "nonsense\n")
+
+    expect baskets("list").stdout == """
+      1-1  parked               2 products, R$ 29,60
+      2-1  open at till 2       2 products, R$ 96,23
+      3-1  abandoned by till 3  1 product, R$ 115,60
+      4-1  parked               the file of 4-1 is damaged at line 1
+
+      """
+  })
+}
+
+test "new prices change a parked basket's total, and not a receipt" {
+  with_shop(() => {
+    _ = till("1", "new, 30, park, new, 30, park, new, join 1-2, close")
+    write_file("shop/prices.csv", "code;name;from;price\n30;Sal;1;3\n")
+    expect baskets("show 1-1").stdout == "1-1 is parked\n30  Sal  1 x  3,00  3,00\nTOTAL R$ 3,00\n"
+    expect baskets("show 1-2").stdout == "1-2 was joined into 1-3\n"
+    expect baskets("show 1-3").stdout
+      == "1-3 is closed\n30  Sal 1 kg  1 x  2,15  2,15\nTOTAL R$ 2,15\n"
+    expect baskets("show 1-4") == refused("there's no basket 1-4")
+  })
+}
+
+test "a list that's made during a join doesn't count the items twice" {
+  with_shop(() => {
+    _ = till("1", "new, 30")
+    process = start_till("2")
+    expect ask(process, "new") == "ok started 2-1"
+    (listed, reply) = simulate(only: [], () => {
+      tasks.all(() => baskets("list"), () => ask(process, "join 1-1"))
+    })
+
+    expect reply == "ok joined 1-1 into 2-1: 1 product, R$ 2,15"
+    expect listed.exit_code == 0 and listed.stdout.count("R$ 2,15") <= 1
+    expect listed.stdout.contains("R$ 2,15") or listed.stdout.contains("being joined into 2-1")
+  })
+}
