@@ -95,8 +95,13 @@ pub fn Held.commit(edit self, event: Event) {
   claim if fails Refused(_) { io.File.add never called }
 
   line = @journal.record(event) catch refusal { fail Refused { reason: refusal.message() } }
-  @file.add(line)
-  @file.sync()
+  {
+    @file.add(line)
+    @file.sync()
+  } catch error {
+    // The handle only knows the name that the file was opened under.
+    fail io.error(@store.path_of(@entry), error.reason)
+  }
 }
 
 pub fn Held.park(take self) { @move_to(:parked) }

@@ -68,6 +68,9 @@ pub fn Store.entries(self) -> List<Entry> {
   file_names.filter_map(name => names.parse_entry(name))
 }
 
+// A process that died just after a rename has left a name that a power cut could still undo.
+pub fn Store.sync_entries(self) { io.sync("{@folder}/baskets") }
+
 pub fn Store.find(self, id: BasketId) -> Entry? { @entries().first_where(entry => entry.id == id) }
 
 // Says why a basket couldn't be claimed.

@@ -35,7 +35,11 @@ pub fn show(store: Store, id: BasketId) -> Text {
 
   if seen.entry.place is :joining(_) | :splitting(_) { fail store.explain_absence(id) }
   found = seen.replay()
-  if found.ending is some(ending) { return describe_ending(id, ending) }
+
+  // Until it's filed away, a close may not be on the disk, so there's no receipt to show.
+  if found.ending is not none {
+    fail Refused { reason: "{id} is being closed; if that's stuck, recover {id}" }
+  }
 
   var prices = PriceFile.in_store(store.folder)
   "{id} is {seen.status()}\n{prices.bill_for(found.items).itemize()}\n"
@@ -55,6 +59,7 @@ fn look(store: Store, is_wanted: fn(Entry) -> Bool) -> List<Sighting> {
     entries = store.entries()
     wanted = entries.filter(is_wanted)
     seen = wanted.filter_map(entry => look_at(store, entry))
+    store.sync_entries()
     if store.entries() == entries { return seen }
   }
 }

@@ -1,0 +1,145 @@
+// Kills tills, cuts the power and breaks the disk in the middle of each command, and of recovery.
+import sim
+import server/scenarios { HostProcess, becomes_true, power_loss }
+import ./shop { ask, baskets, start_till, till, with_shop }
+
+with scenarios
+
+// What's in each basket once everything has been recovered. A + stands for a closed basket.
+const untouched = "1-1: 5 of 10, 1 of 30; 2-1: 7 of 10;"
+
+table Step | line: Str       | done: Str {
+  scan     | "2*10"          | "1-1: 7 of 10, 1 of 30; 2-1: 7 of 10;"
+  void     | "void 30"       | "1-1: 5 of 10; 2-1: 7 of 10;"
+  park     | "park"          | untouched
+  join     | "join 2-1"      | "1-1: 12 of 10, 1 of 30;"
+  split    | "split 2*10 30" | "1-1: 3 of 10; 1-2: 2 of 10, 1 of 30; 2-1: 7 of 10;"
+  close    | "close"         | "1-1+: 5 of 10, 1 of 30; 2-1: 7 of 10;"
+}
+
+// Till 1 has basket 1-1, and 2-1 is parked.
+fn open_for_business() -> HostProcess {
+  _ = till("2", "new, 7*10")
+  process = start_till("1")
+  for line in ["new", "5*10", "30"] { expect ask(process, line).starts_with("ok") }
+  process
+}
+
+// Returns true if the till confirms the line, and false if it dies first.
+fn is_confirmed(process: HostProcess, line: Str) -> Bool {
+  seen = process.stdout().size
+  process.type_text("{line}\n")
+  expect becomes_true(30m, () => process.stdout().size > seen or process.exit_code() is not none)
+  reply = process.stdout()[seen..]
+  expect not reply.contains("refused")
+  reply.lines().any(each_line => each_line.starts_with("ok"))
+}
+
+fn stop(process: HostProcess) {
+  if process.exit_code() is none { process.signal(:kill) }
+  _ = process.wait_for_exit(1s)
+}
+
+fn recover_all() {
+  for line in baskets("list").stdout.lines() {
+    if line.contains("abandoned") { expect baskets("recover {line.cut(' ').0}").exit_code == 0 }
+  }
+
+  expect baskets("list").stdout.lines().all(line => line.contains(" parked "))
+}
+
+fn holdings() -> Text {
+  var found = List<Text>()
+  for id in ["1-1", "1-2", "2-1"] {
+    shown = baskets("show {id}")
+    if shown.stderr.contains("there's no basket") or shown.stdout.contains("was joined") {
+      continue
+    }
+
+    expect shown.exit_code == 0
+    lines = shown.stdout.lines()
+    counts = lines[1..lines.size - 1].map(line => {
+      words = line.words().list()
+      "{words[(words.find("x") else panic("a line has a quantity")) - 1]} of {words[0]}"
+    })
+
+    found.push("{id}{if lines[0].ends_with("closed") { "+" } else { "" }}: {counts.join(", ")};")
+  }
+
+  found.join(" ")
+}
+
+// Recovers, and checks that the step was taken whole or not at all, and that this lasts.
+fn check_outcome(step: Step, was_confirmed: Bool) {
+  recover_all()
+  outcome = holdings()
+  expect outcome == step.done or (outcome == untouched and not was_confirmed)
+
+  power_loss()
+  recover_all()
+  expect holdings() == outcome
+}
+
+test "whatever fails during a command, it's taken whole or not at all" {
+  set_time_limit(300s)
+  step = each(Step.all)
+  with_shop(() => {
+    process = open_for_business()
+    was_confirmed = simulate(() => is_confirmed(process, step.line))
+    stop(process)
+    check_outcome(step, was_confirmed)
+  })
+}
+
+test "whatever fails while a basket is started or resumed, none is lost" {
+  with_shop(() => {
+    stop(open_for_business())
+    line = each("new", "resume 2-1")
+    process = start_till("1")
+    expect ask(process, "help") == "ok"
+    was_confirmed = simulate(() => is_confirmed(process, line))
+    stop(process)
+    recover_all()
+
+    expected = if line == "new" { untouched.replace("2-1", "1-2: ; 2-1") } else { copy untouched }
+    expect holdings() == expected or (holdings() == untouched and not was_confirmed)
+  })
+}
+
+const most_file_operations = 80
+
+// Kills the till just before a file operation of the step. Returns false if there aren't that many.
+fn kill_during(step: Step, operation: Int) -> Bool {
+  process = open_for_business()
+  (_, killed) = sim.pause_at_file_operation(
+    operation,
+    1m,
+    () => is_confirmed(process, step.line),
+    _ => process.signal(:kill),
+  )
+
+  stop(process)
+  killed is not none
+}
+
+test "a till is killed before each of its file operations" {
+  set_time_limit(300s)
+  (step, operation) = (each(Step.all), each(1..=most_file_operations))
+  with_shop(() => {
+    was_killed = kill_during(step, operation)
+    if operation == 1 { expect was_killed }
+    if operation == most_file_operations { expect not was_killed }
+    if each(false, true) { power_loss() }
+    check_outcome(step, not was_killed)
+  })
+}
+
+test "whatever fails during recovery, it can be run again" {
+  set_time_limit(300s)
+  (step, operation) = (each(Step.join, Step.split, Step.close), each(1..=most_file_operations))
+  with_shop(() => {
+    if not kill_during(step, operation) { return }
+    _ = simulate(() => baskets("recover 1-1"))
+    check_outcome(step, was_confirmed: false)
+  })
+}
