@@ -2,6 +2,8 @@
 // `refused`, and says `ok` only once the change is on the disk.
 import io
 import printf
+import sockets
+import tasks
 import ./bill { Bill }
 import ./held { Held }
 import ./items { Code, Items, Quantity }
@@ -15,22 +17,44 @@ import ./transfer
 
 unique type Till { store: Store, name: TillName, prices: PriceFile, held: Held? = none }
 
-// Serves until the input ends, and then parks the basket. Returns false if a line was refused.
+// Serves until the input ends or a signal asks it to stop, and then parks the basket. Returns false
+// if a line was refused.
 pub fn run(store: Store, name: TillName) -> Bool {
   _signed_in = store.sign_in(name)
   var till = Till { store, name, prices: PriceFile.in_store(store.folder) }
+  sockets.receive_signals([:term, :int, :hup], signals => till.serve(signals))
+}
+
+fn Till.serve(edit self, signals: sockets.SignalQueue) -> Bool {
   var input = io.stdin(), all_accepted = true
-  while input.read_line() is some(line) {
-    text = line.utf8_lossy()
-    if text.is_blank() { continue }
-    say(till.answer(request.parse(text)) catch Refused(refused) {
+  while next_line(edit input, signals) is some(line) {
+    if line.is_blank() { continue }
+    say(@answer(request.parse(line)) catch Refused(refused) {
       all_accepted = false
       "refused: {refused.reason}"
     })
   }
 
-  if till.held is not none { say(till.park()) }
+  if @held is not none { say(@park()) }
   all_accepted
+}
+
+type Input = line(List<u8>) | ended | failed(io.Error)
+
+// Signals are only looked at here, so they never interrupt a command.
+fn next_line(edit input: io.Reader, signals: sockets.SignalQueue) -> Text? {
+  (read, signal) = tasks.race(() => read_input(edit input), () => signals.next())
+  if signal is not none { return none }
+  match read {
+    :line(line) => line.utf8_lossy()
+    :ended => none
+    :failed(error) => fail error
+  }
+}
+
+fn read_input(edit input: io.Reader) -> Input {
+  line = input.read_line() catch error { return :failed(error) }
+  :line(line else return :ended)
 }
 
 fn say(reply: Str) { io.write_stdout("{reply}\n") }

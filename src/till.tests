@@ -1,4 +1,5 @@
 import tasks
+import unix
 import server/scenarios { CommandResult, read_file, remove_file, run_command, write_file }
 import ./shop { ask, baskets, refused, run_till, start_till, till, with_shop }
 
@@ -128,5 +129,27 @@ test "a till that has lost its serial number doesn't reuse an id" {
     _ = till("1", "new, close, new, park")
     remove_file("shop/tills/1.serial")
     expect till("1", "new")[0] == "ok started 1-3"
+  })
+}
+
+test "a till that's asked to stop parks its basket" {
+  with_shop(() => {
+    process = start_till("1")
+    expect ask(process, "new") == "ok started 1-1"
+    process.signal(each(unix.SignalKind.term, unix.SignalKind.int, unix.SignalKind.hup))
+    expect process.wait_for_exit(1s) == 0
+    expect process.stdout() == "ok started 1-1\nok parked 1-1\n"
+  })
+}
+
+test "a till that can't confirm a scan stops, and leaves its basket for recovery" {
+  with_shop(() => {
+    process = start_till("1")
+    expect ask(process, "new") == "ok started 1-1"
+    process.close_output()
+    process.type_text("30\n10\n")
+    expect process.wait_for_exit(1s) == 3
+    expect baskets("recover 1-1").stdout
+      == "recovered and parked 1-1: 1 product, R$ 2,15\nlast change: scanned 1*30\n"
   })
 }
