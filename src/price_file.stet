@@ -41,12 +41,17 @@ pub fn PriceFile.bill_for(edit self, items: Items) -> Bill {
 // For a reply to a change that's already made, which mustn't turn into a refusal for want of a
 // price.
 pub fn PriceFile.summarize(edit self, items: Items) -> Text {
-  products = items.counts.size.with_noun("product", "products")
+  products = count_products(items.counts.size)
   priced = @bill_for(items) catch Refused(refused) {
     return "{products}, no total: {refused.reason}"
   }
 
   "{products}, R$ {money.format(priced.total)}"
+}
+
+// It has no thousands separator, since in Brazil 2,000 reads as two.
+pub fn count_products(count: Size) -> Text {
+  if count == 1 { "1 product" } else { "{count} products" }
 }
 
 fn parse(contents: [u8]) -> PriceList {
