@@ -1,0 +1,28 @@
+#!/bin/sh
+# Joins, splits and closes baskets that are far larger than any cart, from a list of 50,000 products.
+set -eu
+
+baskets() { "$PROGRAM" --store shop "$@"; }
+
+{
+  echo 'code;name;from;price'
+  seq 7890000000001 7890000050000 | awk '{ print $1 ";Produto " NR ";1;2,50\n" $1 ";;12;2,25" }'
+} > list.csv
+baskets prices list.csv
+
+# No cart has a case of anything, but together they have a case of each of 2,000 products.
+for till in 1 2 3; do
+  { echo new; seq 7890000000001 7890000002000 | sed 's/^/4*/'; } > "scans$till"
+  baskets till "$till" < "scans$till" > "screen$till" &
+done
+wait
+
+{
+  printf 'resume 1-1\njoin 2-1\njoin 3-1\n'
+  echo "split $(seq -s ' ' 7890000000001 7890000002000)"
+  printf 'join 4-1\nclose\n'
+} | baskets till 4 > screen4
+
+grep -qxF 'ok joined 3-1 into 1-1: 2000 products, R$ 54.000,00' screen4
+grep -qxF 'left in 1-1: 2000 products, R$ 55.000,00' screen4
+baskets show 1-1 | grep -qxF 'TOTAL R$ 54.000,00'
