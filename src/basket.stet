@@ -77,7 +77,18 @@ pub fn Basket.apply(edit self, event: Event) {
   claim if old @ending is not none { fails }
   claim if succeeds and event is :closed(receipt) { @ending == :closed(receipt) }
 
-  // Until then, an event is refused only if it would take a count out of range.
+  // Recovery goes by these, so a basket is noted exactly when its items have moved.
+  claim every id: BasketId {
+    @taken_in.has(id)
+      == ((old @taken_in).has(id) or (succeeds and event is :took_in(other, _) and other == id))
+  }
+
+  claim every id: BasketId {
+    @split_off.has(id)
+      == ((old @split_off).has(id) or (succeeds and event is :gave_up(other, _) and other == id))
+  }
+
+  // Until it ends, an event is refused only if it would take a count out of range.
   claim if fails and @ending is none {
     any code: Code {
       not 0 <= @items.count(code) + event.change(@items, code) <= Int.max_value()

@@ -64,6 +64,20 @@ pub fn make(list: PriceList, items: Items) -> Bill {
     result.total.units == result.lines.sum(line => line.amount.units)
   }
 
+  claim if succeeds { result.lines.size == items.counts.size }
+  claim if succeeds {
+    every line in result.lines {
+      line.quantity == items.count(line.code)
+        and line.amount.units == cost(list, line.code, line.quantity)
+    }
+  }
+
+  // There's a bill whenever every product has a price, unless the total is too large to hold.
+  claim if fails {
+    total_cost(list, items) > Int.max_value()
+      or any code, _ in items.counts { not list.products.has(code) }
+  }
+
   var lines = List<Line>(), total: Price = 0
   entries = items.counts.entry_list().sorted_by(entry => entry.key[..])
   for at, entry in entries {

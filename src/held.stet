@@ -3,7 +3,7 @@
 // it.
 import io
 import ./basket { Event }
-import ./items { Items }
+import ./items { Code, Items }
 import ./journal { Journal }
 import ./names { BasketId, Entry, Place, TillName }
 import ./refusal { Refused }
@@ -93,6 +93,13 @@ pub fn Held.commit(edit self, event: Event) {
   claim if succeeds { io.File.add returned _ and io.File.sync returned _ }
   claim before io.File.sync(_) { io.File.add returned _ }
   claim if fails Refused(_) { io.File.add never called }
+  claim @entry == old @entry
+  claim if succeeds {
+    every code: Code {
+      @items().count(code)
+        == (old self).items().count(code) + event.change((old self).items(), code)
+    }
+  }
 
   line = @journal.record(event) catch refusal { fail Refused { reason: refusal.message() } }
   {

@@ -8,7 +8,7 @@
 // After a crash, recovery does step 3, which finishes the move or undoes it.
 import ./basket { Basket, Event }
 import ./held { Held }
-import ./items { Items }
+import ./items { Code, Items }
 import ./names { BasketId, Entry, TillName }
 import ./refusal { Refused }
 import ./store { Store }
@@ -30,6 +30,17 @@ fn outcome(decider: Basket, tied: Entry) -> Outcome {
 }
 
 pub fn join(store: Store, edit target: Held, id: BasketId) {
+  // The basket in hand gains exactly what the parked one had.
+  claim if succeeds {
+    any Held.lock_parked(_, locked) returned source {
+      locked == id and every code: Code {
+        target.items().count(code) == (old target).items().count(code) + source.items().count(code)
+      }
+    }
+  }
+
+  claim before decide(_, _, _) { Held.move_to returned _ }
+
   var source = Held.lock_parked(store, id)
   source.move_to(:joining(target.entry.id))
   decide(edit target, :took_in(id, source.items()), source)
@@ -37,6 +48,19 @@ pub fn join(store: Store, edit target: Held, id: BasketId) {
 
 // Returns the id of the new basket, which is parked.
 pub fn split(store: Store, till: TillName, edit source: Held, part: Items) -> BasketId {
+  // The new basket has been given exactly what this one then loses.
+  claim before decide(_, _, _) {
+    any Held.commit(_, event) returned _ {
+      event is :split_from(_, given) and identical(given, part)
+    }
+  }
+
+  claim if succeeds {
+    every code: Code {
+      source.items().count(code) == (old source).items().count(code) - part.count(code)
+    }
+  }
+
   var target = Held.create(store, till, :splitting(source.entry.id))
   target.commit(:split_from(source.entry.id, part))
   id = target.entry.id
