@@ -1,7 +1,7 @@
 // The names of tills, of baskets and of their files. A file's name says who has the basket, so one
 // rename hands it over.
 
-pub type TillName = distinct Text where is_till_name(Str(it)), "must be letters and digits"
+pub type TillName = distinct Text where is_till_name(Str(it)), "must be up to 64 letters and digits"
 
 // A till's name and a serial number, as in 3-17, so that tills needn't agree on the next one.
 pub type BasketId = distinct Text where is_basket_id(Str(it)), "must be like 3-17"
@@ -14,13 +14,19 @@ pub type Place =
 
 pub data Entry { id: BasketId, place: Place }
 
+// These keep the longest file name, which has two ids in it, within Linux's 255 bytes.
+const max_till_bytes = 64
+const max_serial_digits = 19
+
 fn is_till_name(text: Str) -> Bool {
-  not text.is_empty() and text.bytes.all(b => b.is_letter() or b.is_digit())
+  1 <= text.size <= max_till_bytes and text.bytes.all(b => b.is_letter() or b.is_digit())
 }
 
 fn is_basket_id(text: Str) -> Bool {
   (till, some(serial)) = text.cut('-') else return false
-  is_till_name(till) and not serial.is_empty() and serial.bytes.all(b => b.is_digit())
+  is_till_name(till)
+    and 1 <= serial.size <= max_serial_digits
+    and serial.bytes.all(b => b.is_digit())
 }
 
 pub fn parse_till(text: Str) -> TillName? {

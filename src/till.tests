@@ -153,3 +153,14 @@ test "a till that can't confirm a scan stops, and leaves its basket for recovery
       == "recovered and parked 1-1: 1 product, R$ 2,15\nlast change: scanned 1*30\n"
   })
 }
+
+test "an id that's too long for a file's name doesn't stop the till" {
+  with_shop(() => {
+    id = each("{"a".repeat(300)}-1", "1-{"1".repeat(300)}")
+    expect run_till("1", "new, join {id}").stdout
+      == "ok started 1-1\nrefused: a basket is written like 3-17\nok parked 1-1\n"
+
+    longest = "a".repeat(64)
+    _ = till(longest, "new, 2*10, split 10, join {longest}-2, close")
+  })
+}
