@@ -64,3 +64,15 @@ test "two supervisors and a till race for a dead till's basket" {
     expect till("3", "resume 1-1")[0] == "ok resumed 1-1: {expected}"
   })
 }
+
+test "a till that restarts names the basket that it left, and can serve others meanwhile" {
+  with_shop(() => {
+    abandon_basket()
+    expect run_till("1", "new") == CommandResult {
+      stdout: "ok started 1-2\nok parked 1-2\n",
+      stderr: "baskets: this till left 1-1 open; ask a supervisor to recover it\n",
+    }
+
+    expect baskets("recover 1-1") == recovered
+  })
+}

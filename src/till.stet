@@ -21,6 +21,12 @@ unique type Till { store: Store, name: TillName, prices: PriceFile, held: Held? 
 // if a line was refused.
 pub fn run(store: Store, name: TillName) -> Bool {
   _signed_in = store.sign_in(name)
+  for entry in store.entries() {
+    if entry.place == :open(name) {
+      io.print_error("baskets: this till left {entry.id} open; ask a supervisor to recover it")
+    }
+  }
+
   var till = Till { store, name, prices: PriceFile.in_store(store.folder) }
   sockets.receive_signals([:term, :int, :hup], signals => till.serve(signals))
 }
