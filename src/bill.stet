@@ -96,18 +96,7 @@ pub proof fn same_goods_same_total(list: PriceList, a: Items, b: Items) {
   require every code: Code { a.count(code) == b.count(code) }
   claim total_cost(list, a) == total_cost(list, b)
 
-  prove every code: Code { a.counts.get(code) == b.counts.get(code) } by {
-    prove a.count(code) == b.count(code)
-  }
-
-  prove a.counts == b.counts
-
   permutation_of_equal_maps(a.counts, b.counts)
-  permutation_sum(
-    a.counts.entry_list(),
-    b.counts.entry_list(),
-    entry => cost(list, entry.key, entry.value),
-  )
 }
 
 // No product costs more in one basket than it did in two.
