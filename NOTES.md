@@ -21,3 +21,20 @@
 4. Joining baskets never makes the shopkeeper pay more.
 5. A scan that the till confirmed is never lost, even if the till is killed or the power fails.
 6. Only one till has a basket at a time, and nobody can take it from a till that's alive.
+
+## Other rules
+- A till has one basket at a time, and a scan with none is refused. Only one process can run under a
+  till's name, which is up to 64 ASCII letters and digits. Codes are digits, and leading zeros count.
+- A till that's suspended or hung still owns its basket. Kill it before you recover.
+- A till stops at a disk error, or when it can't print a reply, and leaves its basket for recovery.
+  When it restarts, it names that basket, but doesn't take it back by itself.
+- A basket that was being joined or split off when a till died can't be resumed until that till's
+  basket has been recovered.
+- A basket whose file is damaged, other than by a torn last line, is refused and left untouched.
+- A code that isn't on the price list can't be scanned. If a product leaves the list while it's in a
+  basket, that basket has no total and can't be closed until the product is voided or listed again.
+- A price list is refused whole if a product has no row from 1 unit, or if its later rows don't rise
+  in quantity and drop in price. Amounts are typed with no thousands separator.
+- A count or a total in centavos that wouldn't fit in 63 bits is refused.
+- An empty basket can be closed, for R$ 0,00. That's how to get rid of one.
+- Ids are never reused, but may be skipped. Finished baskets are kept until someone deletes them.
