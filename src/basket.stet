@@ -75,6 +75,7 @@ pub fn Basket.apply(edit self, event: Event) {
   }
 
   claim if old @ending is not none { fails }
+  claim if succeeds and event is :joined_into(id) { @ending == :joined_into(id) }
   claim if succeeds and event is :closed(receipt) { @ending == :closed(receipt) }
 
   // Recovery goes by these, so a basket is noted exactly when its items have moved.

@@ -72,6 +72,12 @@ pub fn make(list: PriceList, items: Items) -> Bill {
     }
   }
 
+  claim if succeeds {
+    every code, _ in items.counts {
+      any line in result.lines { line.code == code }
+    }
+  }
+
   // There's a bill whenever every product has a price, unless the total is too large to hold.
   claim if fails {
     total_cost(list, items) > Int.max_value()
