@@ -66,7 +66,7 @@ class Till:
         self.random.shuffle(parked)
         pipes = dict(stdin=subprocess.PIPE, stdout=subprocess.PIPE, bufsize=0)
         with subprocess.Popen([*COMMAND, "till", self.name], **pipes) as self.process:
-            self.ask("help")
+            self.serve_customer(parked)  # So that there are sales even on a slow disk.
             threading.Timer(self.random.uniform(0, 0.06), self.process.kill).start()
             try:
                 while True:
