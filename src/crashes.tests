@@ -1,6 +1,6 @@
 // Kills tills, cuts the power and breaks the disk in the middle of each command, and of recovery.
 import sim
-import server/scenarios { HostProcess, becomes_true, power_loss }
+import server/scenarios { HostProcess, becomes_true, main_host, power_loss }
 import ./shop { ask, baskets, start_till, till, with_shop }
 
 with scenarios
@@ -134,11 +134,34 @@ test "a till is killed before each of its file operations" {
   })
 }
 
+// The operations of a step that a kill has to come before, to leave each disk that it can leave.
+// Most operations only look, so a kill just after one leaves the same as a kill just before it.
+fn distinct_kill_points(step: Step) -> List<Int> {
+  points = sim.cached("kill points of {step.name}", () => {
+    var found = List<u8>(), previous = ""
+    for operation in 1..=most_file_operations {
+      with_shop(() => {
+        if not kill_during(step, operation) { return }
+
+        // The count tells a write that has been synced from one that hasn't.
+        left = main_host().edit_disk(disk => "{disk.changes_tried} {disk.files}")
+        if left != previous { found.push(u8(operation)) }
+        previous = left
+      })
+    }
+
+    found
+  })
+
+  points.map(point => Int(point))
+}
+
 test "whatever fails during recovery, it can be run again" {
   set_time_limit(300s)
-  (step, operation) = (each(Step.join, Step.split, Step.close), each(1..=most_file_operations))
+  step = each(Step.join, Step.split, Step.close)
+  operation = each(distinct_kill_points(step))
   with_shop(() => {
-    if not kill_during(step, operation) { return }
+    expect kill_during(step, operation)
     _ = simulate(() => baskets("recover 1-1"))
     check_outcome(step, was_confirmed: false)
   })
