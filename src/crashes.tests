@@ -1,6 +1,9 @@
 // Kills tills, cuts the power and breaks the disk in the middle of each command, and of recovery.
-import sim
-import server/scenarios { HostProcess, becomes_true, main_host, power_loss }
+import server/scenarios { HostProcess, power_loss }
+import ./mishaps {
+  distinct_kill_points, is_confirmed, kill_before, most_file_operations, recover_all, shown_counts,
+  stop,
+}
 import ./shop { ask, baskets, start_till, till, with_shop }
 
 with scenarios
@@ -25,29 +28,6 @@ fn open_for_business() -> HostProcess {
   process
 }
 
-// Returns true if the till confirms the line, and false if it dies first.
-fn is_confirmed(process: HostProcess, line: Str) -> Bool {
-  seen = process.stdout().size
-  process.type_text("{line}\n")
-  expect becomes_true(30m, () => process.stdout().size > seen or process.exit_code() is not none)
-  reply = process.stdout()[seen..]
-  expect not reply.contains("refused")
-  reply.lines().any(each_line => each_line.starts_with("ok"))
-}
-
-fn stop(process: HostProcess) {
-  if process.exit_code() is none { process.signal(:kill) }
-  _ = process.wait_for_exit(1s)
-}
-
-fn recover_all() {
-  for line in baskets("list").stdout.lines() {
-    if line.contains("abandoned") { expect baskets("recover {line.cut(' ').0}").exit_code == 0 }
-  }
-
-  expect baskets("list").stdout.lines().all(line => line.contains(" parked "))
-}
-
 fn holdings() -> Text {
   var found = List<Text>()
   for id in ["1-1", "1-2", "2-1"] {
@@ -57,13 +37,10 @@ fn holdings() -> Text {
     }
 
     expect shown.exit_code == 0
-    lines = shown.stdout.lines()
-    counts = lines[1..lines.size - 1].map(line => {
-      words = line.words().list()
-      "{words[(words.find("x") else panic("a line has a quantity")) - 1]} of {words[0]}"
-    })
-
-    found.push("{id}{if lines[0].ends_with("closed") { "+" } else { "" }}: {counts.join(", ")};")
+    counts = shown_counts(shown.stdout).map((code, count) => "{count} of {code}")
+    found.push(
+      "{id}{if shown.stdout.contains("is closed") { "+" } else { "" }}: {counts.join(", ")};"
+    )
   }
 
   found.join(" ")
@@ -106,20 +83,8 @@ test "whatever fails while a basket is started or resumed, none is lost" {
   })
 }
 
-const most_file_operations = 80
-
-// Kills the till just before a file operation of the step. Returns false if there aren't that many.
 fn kill_during(step: Step, operation: Int) -> Bool {
-  process = open_for_business()
-  (_, killed) = sim.pause_at_file_operation(
-    operation,
-    1m,
-    () => is_confirmed(process, step.line),
-    _ => process.signal(:kill),
-  )
-
-  stop(process)
-  killed is not none
+  kill_before(operation, open_for_business(), step.line)
 }
 
 test "a till is killed before each of its file operations" {
@@ -134,32 +99,10 @@ test "a till is killed before each of its file operations" {
   })
 }
 
-// The operations of a step that a kill has to come before, to leave each disk that it can leave.
-// Most operations only look, so a kill just after one leaves the same as a kill just before it.
-fn distinct_kill_points(step: Step) -> List<Int> {
-  points = sim.cached("kill points of {step.name}", () => {
-    var found = List<u8>(), previous = ""
-    for operation in 1..=most_file_operations {
-      with_shop(() => {
-        if not kill_during(step, operation) { return }
-
-        // The count tells a write that has been synced from one that hasn't.
-        left = main_host().edit_disk(disk => "{disk.changes_tried} {disk.files}")
-        if left != previous { found.push(u8(operation)) }
-        previous = left
-      })
-    }
-
-    found
-  })
-
-  points.map(point => Int(point))
-}
-
 test "whatever fails during recovery, it can be run again" {
   set_time_limit(300s)
   step = each(Step.join, Step.split, Step.close)
-  operation = each(distinct_kill_points(step))
+  operation = each(distinct_kill_points(step.name, point => kill_during(step, point)))
   with_shop(() => {
     expect kill_during(step, operation)
     _ = simulate(() => baskets("recover 1-1"))
