@@ -31,6 +31,9 @@
 - A basket that was being joined or split off when a till died can't be resumed until that till's
   basket has been recovered.
 - A basket whose file is damaged, other than by a torn last line, is refused and left untouched.
+- An old copy of a basket's file that's put back, as from a backup, is refused and left untouched if
+  the basket has finished. If the basket has two files in baskets/, both are refused until someone
+  removes one.
 - A code that isn't on the price list can't be scanned. If a product leaves the list while it's in a
   basket, that basket has no total and can't be closed until the product is voided or listed again.
 - A price list is refused whole if a product has no row from 1 unit, or if its later rows don't rise

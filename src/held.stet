@@ -8,6 +8,7 @@ import ./journal { Journal }
 import ./names { BasketId, Entry, Place, TillName }
 import ./refusal { Refused }
 import ./store { Store }
+import ./traces { Traces }
 
 // Long enough for a process that's only looking at a basket, or has just parked it, to let go.
 const lock_wait = 1s
@@ -40,6 +41,7 @@ pub fn Held.take_over(store: Store, entry: Entry) -> Held {
   abandoned = lock_named(path) else fail store.explain_absence(entry.id)
   contents = abandoned.read_all()
   replayed = journal.replay(contents) catch damage { fail damage.refusal(entry.id) }
+  check_is_latest(store, entry, contents)
 
   // After a failed sync, a line can be read that will never reach the disk. Only a new copy makes
   // it safe to act on.
@@ -53,13 +55,20 @@ pub fn Held.take_over(store: Store, entry: Entry) -> Held {
 pub fn Held.lock_parked(store: Store, id: BasketId) -> Held {
   entry = Entry { id, place: :parked }
   file = lock_named(store.path_of(entry)) else fail store.explain_absence(id)
-  replayed = journal.replay_whole(file.read_all()) catch journal.Damaged(damage) {
-    fail damage.refusal(id)
-  }
+  contents = file.read_all()
+  replayed = journal.replay_whole(contents) catch damage { fail damage.refusal(id) }
+  check_is_latest(store, entry, contents)
 
   // This happens only if someone has put a finished basket's file back.
   if replayed.basket.ending is not none { fail Refused { reason: "{id} is finished" } }
   Held { store, entry, journal: replayed, file }
+}
+
+// A second file leaves baskets/ only after it has reached finished/, so in this order it's seen in
+// one of them.
+fn check_is_latest(store: Store, entry: Entry, contents: [u8]) {
+  traces.check_one_file(store.entries(), entry)
+  Traces.read(store, entry).check(store, contents)
 }
 
 // Locks the file that has this name. Returns none if it's missing, or if someone else has it.
@@ -114,12 +123,29 @@ pub fn Held.commit(edit self, event: Event) {
 pub fn Held.park(take self) { @move_to(:parked) }
 
 // Files away a basket that has ended. It's a copy and a removal, since a rename between folders can
-// lose the file in a power cut on some disks. If it's interrupted, recovery does it again.
+// lose the file in a power cut on some disks. It fails if the basket has been filed before.
 pub fn Held.file_away(take self) {
   require @journal.basket.ending is not none
-  claim before io.remove(_, _) { io.save returned _ }
+  claim before io.remove(_, _) { io.save_new returned _ }
 
-  io.save(@store.finished_path(@entry.id), @file.read_all())
+  io.save_new(@store.finished_path(@entry.id), @file.read_all())
+  io.remove(@store.path_of(@entry))
+}
+
+// Files away a basket that had ended before a crash. If its copy was made, that may not have
+// reached the disk, so the same bytes are saved again.
+pub fn Held.finish_filing(take self) {
+  require @journal.basket.ending is not none
+  claim before io.remove(_, _) { io.save returned _ or io.save_new returned _ }
+
+  path = @store.finished_path(@entry.id)
+  contents = @file.read_all()
+  if @store.read_finished(@entry.id) == contents {
+    io.save(path, contents)
+  } else {
+    io.save_new(path, contents)
+  }
+
   io.remove(@store.path_of(@entry))
 }
 

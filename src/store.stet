@@ -56,8 +56,12 @@ pub fn Store.path_of(self, entry: Entry) -> Path { "{@folder}/baskets/{entry.fil
 
 pub fn Store.finished_path(self, id: BasketId) -> Path { "{@folder}/finished/{id}" }
 
+pub fn Store.read_finished(self, id: BasketId) -> List<u8>? {
+  io.read(@finished_path(id)) catch io.Error { reason: :missing, .. } { return none }
+}
+
 pub fn Store.find_finished(self, id: BasketId) -> Ending? {
-  contents = io.read(@finished_path(id)) catch io.Error { reason: :missing, .. } { return none }
+  contents = try @read_finished(id)
   replayed = journal.replay_whole(contents) catch damage { fail damage.refusal(id) }
   replayed.basket.ending else fail Refused { reason: "the file of {id} has been cut short" }
 }
@@ -82,14 +86,18 @@ pub fn Store.explain_absence(self, id: BasketId) -> Refused {
       "{id} is being joined into {target}; if that's stuck, recover {target}"
     some(:splitting(source)) =>
       "{id} is being split from {source}; if that's stuck, recover {source}"
-    none => match @find_finished(id) {
-      some(:closed(_)) => "{id} is already closed"
-      some(:joined_into(target)) => "{id} was joined into {target}"
-      none => "there's no basket {id}"
-    }
+    none => @explain_ending(id)
   }
 
   Refused { reason }
+}
+
+pub fn Store.explain_ending(self, id: BasketId) -> Text {
+  match @find_finished(id) {
+    some(:closed(_)) => "{id} is already closed"
+    some(:joined_into(target)) => "{id} was joined into {target}"
+    none => "there's no basket {id}"
+  }
 }
 
 // Where a journal is written before it gets its name. Each writer has just one draft, so those that

@@ -21,7 +21,7 @@ pub fn recover(store: Store, id: BasketId) -> Text {
   last_change = basket.journal.last_event?.describe() else "none"
   match copy basket.journal.basket.ending {
     some(:closed(receipt)) => {
-      basket.file_away()
+      basket.finish_filing()
       "{id} had been closed\n{receipt.itemize()}\n"
     }
     some(:joined_into(_)) => fail Refused { reason: "{id} is finished" }

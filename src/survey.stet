@@ -7,15 +7,16 @@ import ./names { BasketId, Entry }
 import ./price_file { PriceFile }
 import ./refusal { Refused }
 import ./store { Store }
+import ./traces { Traces }
 
-data Sighting { entry: Entry, is_abandoned: Bool, contents: List<u8> }
+data Sighting { entry: Entry, is_abandoned: Bool, traces: Traces, contents: List<u8> }
 
 // A line for each basket that isn't finished.
 pub fn list(store: Store) -> Text {
   var prices = PriceFile.in_store(store.folder), rows = List<List<Text>>()
   for seen in look(store, _ => true) {
     summary = match seen.entry.place {
-      :parked | :open(_) => prices.summarize(seen.replay().items) catch Refused(refused) {
+      :parked | :open(_) => prices.summarize(seen.replay(store).items) catch Refused(refused) {
         refused.reason
       }
       // Its items may be counted in the other basket.
@@ -30,11 +31,14 @@ pub fn list(store: Store) -> Text {
 
 // A basket's itemized total, or its receipt if it's closed.
 pub fn show(store: Store, id: BasketId) -> Text {
-  [seen, ..] = look(store, entry => entry.id == id)
+  sightings = look(store, entry => entry.id == id)
+    .filter(seen => not seen.traces.has_finished_since(seen.contents))
+  [seen, ..] = sightings
     else return describe_ending(id, store.find_finished(id) else fail store.explain_absence(id))
 
+  traces.check_one_file(sightings.map(other => other.entry), seen.entry)
   if seen.entry.place is :joining(_) | :splitting(_) { fail store.explain_absence(id) }
-  found = seen.replay()
+  found = seen.replay(store)
 
   // Until it's filed away, a close may not be on the disk, so there's no receipt to show.
   if found.ending is not none {
@@ -67,8 +71,9 @@ fn look(store: Store, is_wanted: fn(Entry) -> Bool) -> List<Sighting> {
 fn look_at(store: Store, entry: Entry) -> Sighting? {
   file = io.open(store.path_of(entry)) catch io.Error { reason: :missing, .. } { return none }
   is_abandoned = entry.place is :open(_) and not is_locked(file)
+  known = Traces.read(store, entry)
   contents = file.read_exact(0, file.size()) else fail file.error(:changed)
-  Sighting { entry, is_abandoned, contents }
+  Sighting { entry, is_abandoned, traces: known, contents }
 }
 
 fn is_locked(file: io.File) -> Bool {
@@ -77,7 +82,7 @@ fn is_locked(file: io.File) -> Bool {
   false
 }
 
-fn Sighting.replay(self) -> Basket {
+fn Sighting.replay(self, store: Store) -> Basket {
   is_parked = @entry.place is :parked
   replayed = (if is_parked {
     journal.replay_whole(@contents)
@@ -87,6 +92,7 @@ fn Sighting.replay(self) -> Basket {
     fail damage.refusal(@entry.id)
   }
 
+  @traces.check(store, @contents)
   replayed.basket
 }
 

@@ -80,8 +80,9 @@ fn decide(edit decider: Held, event: Event, take tied: Held) {
 fn settle(decider: Held, take tied: Held) -> Outcome {
   decided = outcome(decider.journal.basket, tied.entry)
   match decided {
+    :join_made if tied.journal.basket.ending is not none => tied.finish_filing()
     :join_made => {
-      if tied.journal.basket.ending is none { tied.commit(:joined_into(decider.entry.id)) }
+      tied.commit(:joined_into(decider.entry.id))
       tied.file_away()
     }
     :join_undone | :split_made => tied.park()

@@ -1,0 +1,104 @@
+// Puts old copies of baskets' files back, as a restore from a backup would.
+import server/scenarios { CommandResult, read_file, remove_file, write_file }
+import ./shop { ask, baskets, refused, run_till, start_till, till, with_shop }
+
+with scenarios
+
+const parked = "shop/baskets/1-1.parked"
+
+// Parks basket 1-1, and returns a copy of its file.
+fn back_up() -> Text {
+  _ = till("1", "new, 5*10")
+  read_file(parked) else panic("it was just parked")
+}
+
+const receipt = CommandResult {
+  stdout: "1-1 is closed\n10  Leite 1 L  5 x  5,49  27,45\nTOTAL R$ 27,45\n",
+}
+
+test "a closed basket that's put back isn't closed again, and keeps its receipt" {
+  with_shop(() => {
+    backup = back_up()
+    _ = till("1", "resume 1-1, close")
+    write_file(parked, backup)
+
+    reason = "1-1 is already closed, and baskets/1-1.parked is an old copy"
+    expect run_till("2", "resume 1-1, 30, close").stdout.lines() == [
+      "refused: {reason}",
+      "refused: there's no basket at this till",
+      "refused: there's no basket at this till",
+    ]
+    expect run_till("2", "new, join 1-1, close").stdout.lines()[1] == "refused: {reason}"
+    expect baskets("list").stdout == "1-1  parked  {reason}\n"
+    expect baskets("show 1-1") == receipt
+    expect read_file(parked) == backup
+  })
+}
+
+test "a closed basket that's put back as an open one isn't recovered" {
+  with_shop(() => {
+    backup = back_up()
+    _ = till("1", "resume 1-1, close")
+    write_file("shop/baskets/1-1.open.1", backup)
+    expect baskets("recover 1-1")
+      == refused("1-1 is already closed, and baskets/1-1.open.1 is an old copy")
+    expect baskets("show 1-1") == receipt
+  })
+}
+
+test "a joined basket that's put back doesn't double its items" {
+  with_shop(() => {
+    backup = back_up()
+    _ = till("2", "new, join 1-1")
+    write_file(parked, backup)
+    expect run_till("3", each("resume 1-1", "resume 2-1, join 1-1")).stdout
+      .contains("refused: 1-1 was joined into 2-1, and baskets/1-1.parked is an old copy\n")
+    expect baskets("show 1-1").stdout == "1-1 was joined into 2-1\n"
+    _ = till("3", "resume 2-1, close 27,45")
+  })
+}
+
+test "a basket that's put back while a till has it isn't given to a second till" {
+  with_shop(() => {
+    backup = back_up()
+    process = start_till("1")
+    expect ask(process, "resume 1-1").starts_with("ok")
+    write_file(parked, backup)
+
+    reason = "1-1 has two files, 1-1.open.1 and 1-1.parked; remove the old copy"
+    expect run_till("2", each("resume 1-1", "new, join 1-1")).stdout.contains("refused: {reason}\n")
+    expect baskets("show 1-1") == refused(reason)
+    expect ask(process, "close") == "ok closed 1-1"
+    expect baskets("show 1-1") == receipt
+  })
+}
+
+test "a basket with two files waits until one is removed" {
+  with_shop(() => {
+    write_file("shop/baskets/1-1.open.1", back_up())
+    expect baskets("recover 1-1")
+      == refused("1-1 has two files, 1-1.open.1 and 1-1.parked; remove the old copy")
+    remove_file("shop/baskets/1-1.open.1")
+    _ = till("2", "resume 1-1, close 27,45")
+  })
+}
+
+test "a receipt that's put back while a till has its basket isn't replaced" {
+  with_shop(() => {
+    backup = back_up()
+    _ = till("1", "resume 1-1, close")
+    finished = read_file("shop/finished/1-1") else panic("it was just closed")
+    remove_file("shop/finished/1-1")
+    write_file(parked, backup)
+    process = start_till("1")
+    expect ask(process, "resume 1-1").starts_with("ok")
+    if each(false, true) { expect ask(process, "30").starts_with("ok") }
+
+    write_file("shop/finished/1-1", finished)
+    process.type_text("close\n")
+    expect process.wait_for_exit(1s) == 3
+    expect not process.stdout().contains("TOTAL")
+    _ = baskets("recover 1-1")
+    expect read_file("shop/finished/1-1") == finished
+  })
+}

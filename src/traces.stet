@@ -1,0 +1,34 @@
+// What the rest of the folder knows about a basket. An old copy of its file, such as a restore from
+// a backup leaves, has good checksums, so only this can tell that it's out of date.
+import ./names { Entry }
+import ./refusal { Refused }
+import ./store { Store }
+
+pub type Traces { entry: Entry, pub readonly finished: List<u8>? }
+
+// Unless the basket is locked, read these before its file, which may move on meanwhile.
+pub fn Traces.read(store: Store, entry: Entry) -> Traces {
+  Traces { entry, finished: store.read_finished(entry.id) }
+}
+
+// A basket that's being filed away is in both folders for a moment, with the same contents.
+pub fn Traces.has_finished_since(self, contents: [u8]) -> Bool {
+  @finished is some(filed) and filed != contents
+}
+
+// Refuses a file that isn't the basket's latest.
+pub fn Traces.check(self, store: Store, contents: [u8]) {
+  if @has_finished_since(contents) {
+    ending = store.explain_ending(@entry.id)
+    fail Refused { reason: "{ending}, and baskets/{@entry.file_name()} is an old copy" }
+  }
+}
+
+// Refuses a basket that has two files among these. Each has its own lock, so two tills could sell
+// it.
+pub fn check_one_file(entries: [Entry], entry: Entry) {
+  if entries.filter(other => other.id == entry.id) is [first, second, ..] {
+    files = "{first.file_name()} and {second.file_name()}"
+    fail Refused { reason: "{entry.id} has two files, {files}; remove the old copy" }
+  }
+}
