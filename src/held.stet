@@ -41,7 +41,7 @@ pub fn Held.take_over(store: Store, entry: Entry) -> Held {
   abandoned = lock_named(path) else fail store.explain_absence(entry.id)
   contents = abandoned.read_all()
   replayed = journal.replay(contents) catch damage { fail damage.refusal(entry.id) }
-  check_is_latest(store, entry, contents)
+  check_is_latest(store, entry, contents[..replayed.size])
 
   // After a failed sync, a line can be read that will never reach the disk. Only a new copy makes
   // it safe to act on.
@@ -120,7 +120,10 @@ pub fn Held.commit(edit self, event: Event) {
   }
 }
 
-pub fn Held.park(take self) { @move_to(:parked) }
+pub fn Held.park(take self) {
+  @store.note_parked_size(@entry.id, @journal.size)
+  @move_to(:parked)
+}
 
 // Files away a basket that has ended. It's a copy and a removal, since a rename between folders can
 // lose the file in a power cut on some disks. It fails if the basket has been filed before.
@@ -129,7 +132,7 @@ pub fn Held.file_away(take self) {
   claim before io.remove(_, _) { io.save_new returned _ }
 
   io.save_new(@store.finished_path(@entry.id), @file.read_all())
-  io.remove(@store.path_of(@entry))
+  @discard()
 }
 
 // Files away a basket that had ended before a crash. If its copy was made, that may not have
@@ -146,10 +149,13 @@ pub fn Held.finish_filing(take self) {
     io.save_new(path, contents)
   }
 
-  io.remove(@store.path_of(@entry))
+  @discard()
 }
 
-pub fn Held.discard(take self) { io.remove(@store.path_of(@entry)) }
+pub fn Held.discard(take self) {
+  @store.forget_parked_size(@entry.id)
+  io.remove(@store.path_of(@entry))
+}
 
 pub fn Held.move_to(edit self, place: Place) {
   moved = Entry { id: @entry.id, place }

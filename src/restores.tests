@@ -102,3 +102,61 @@ test "a receipt that's put back while a till has its basket isn't replaced" {
     expect read_file("shop/finished/1-1") == finished
   })
 }
+
+const cut_short = "the file of 1-1 is shorter than when it was last parked"
+
+test "an old copy that's put over a parked basket is refused" {
+  with_shop(() => {
+    backup = back_up()
+    _ = till("1", "resume 1-1, {each("30", "split 10")}")
+    write_file(parked, backup)
+    expect run_till("2", "resume 1-1").stdout == "refused: {cut_short}\n"
+  })
+}
+
+// Parks basket 1-1 twice, and returns the first lines of its file.
+fn first_lines(count: Int) -> Text {
+  _ = till("1", "new, 5*10, park, resume 1-1, 20, 30")
+  (read_file(parked) else "").lines()[..count].map(line => "{line}\n").join("")
+}
+
+test "a parked basket that has lost whole lines is refused, and left as it is" {
+  with_shop(() => {
+    kept = first_lines(each(0..3))
+    write_file(parked, kept)
+    expect run_till("2", "resume 1-1").stdout == "refused: {cut_short}\n"
+    expect baskets("list").stdout == "1-1  parked  {cut_short}\n"
+    expect baskets("show 1-1") == refused(cut_short)
+    expect run_till("2", "new, join 1-1").stdout.lines()[1] == "refused: {cut_short}"
+    expect read_file(parked) == kept
+  })
+}
+
+test "an abandoned basket that has lost lines that it was parked with isn't recovered" {
+  with_shop(() => {
+    kept = first_lines(2)
+    remove_file(parked)
+    write_file("shop/baskets/1-1.open.2", kept + each("", "0badc0de {"\0".repeat(99)}"))
+    expect baskets("recover 1-1") == refused(cut_short)
+  })
+}
+
+test "a basket with no size on record is taken as it is" {
+  with_shop(() => {
+    write_file(parked, first_lines(1))
+    write_file("shop/sizes/1-1", "many\n")
+    expect run_till("2", "resume 1-1").stdout == "refused: sizes/1-1 is damaged\n"
+    remove_file("shop/sizes/1-1")
+    _ = till("2", "resume 1-1, park, resume 1-1, close 27,45")
+    expect read_file("shop/sizes/1-1") is none
+  })
+}
+
+test "a new basket doesn't get the id of one whose size is still on record" {
+  with_shop(() => {
+    _ = back_up()
+    remove_file(parked)
+    remove_file("shop/tills/1.serial")
+    expect till("1", "new")[0] == "ok started 1-2"
+  })
+}

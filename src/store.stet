@@ -3,6 +3,7 @@
 //     prices.csv        the price list
 //     baskets/          a journal for each basket, under a name that says who has it
 //     finished/         the journals of baskets that have ended
+//     sizes/3-17        the size of that basket's journal when it was last parked
 //     tills/3.lock      locked while till 3 is running
 //     tills/3.serial    the serial number of till 3's latest basket
 import io
@@ -37,20 +38,43 @@ pub fn Store.sign_in(self, till: TillName) -> io.File {
 // can skip an id, but can't repeat one.
 pub fn Store.next_id(self, till: TillName) -> BasketId {
   path: Path = "{@folder}/tills/{till}.serial"
-  saved = io.read_text(path) catch io.Error { reason: :missing, .. } { "0" }
   damaged = Refused { reason: "tills/{till}.serial is damaged" }
-  var serial = Size.of(saved.trim().to_int() else fail damaged) else fail damaged
+  var serial = read_number(path) else fail damaged
 
   // If the number was lost, or restored from a backup, an old receipt mustn't be overwritten.
   loop {
     serial = Size.of(serial + 1) else fail damaged
     id = names.basket_id(till, serial)
-    if @find(id) is none and not io.exists(@finished_path(id)) {
+    if @find(id) is none and not io.exists(@finished_path(id)) and not io.exists(@size_path(id)) {
       io.save(path, "{serial}\n")
       return id
     }
   }
 }
+
+// Returns 0 if the file is missing, and none if it doesn't hold a number.
+fn read_number(path: Path) -> Size? {
+  saved = io.read(path) catch io.Error { reason: :missing, .. } { return 0 }
+  Size.of(try saved.trim().to_int())
+}
+
+fn Store.size_path(self, id: BasketId) -> Path { "{@folder}/sizes/{id}" }
+
+// A journal only grows, so one that's shorter than this has lost lines, or is an old copy.
+pub fn Store.parked_size(self, id: BasketId) -> Size {
+  read_number(@size_path(id)) else fail Refused { reason: "sizes/{id} is damaged" }
+}
+
+// That much of the journal has to be on the disk already.
+pub fn Store.note_parked_size(self, id: BasketId, size: Size) {
+  io.save(@size_path(id), "{size}\n") catch io.Error { reason: :missing, .. } {
+    io.make_folders("{@folder}/sizes")
+    io.save(@size_path(id), "{size}\n")
+  }
+}
+
+// It does no harm if a power cut brings it back.
+pub fn Store.forget_parked_size(self, id: BasketId) { io.remove(@size_path(id), durable: false) }
 
 pub fn Store.path_of(self, entry: Entry) -> Path { "{@folder}/baskets/{entry.file_name()}" }
 

@@ -92,7 +92,7 @@ fn Sighting.replay(self, store: Store) -> Basket {
     fail damage.refusal(@entry.id)
   }
 
-  @traces.check(store, @contents)
+  @traces.check(store, @contents[..replayed.size])
   replayed.basket
 }
 

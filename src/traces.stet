@@ -1,14 +1,18 @@
-// What the rest of the folder knows about a basket. An old copy of its file, such as a restore from
-// a backup leaves, has good checksums, so only this can tell that it's out of date.
+// What the rest of the folder knows about a basket. A file that has lost whole lines from its end,
+// or an old copy from a backup, has good checksums, so only this can tell that it's out of date.
 import ./names { Entry }
 import ./refusal { Refused }
 import ./store { Store }
 
-pub type Traces { entry: Entry, pub readonly finished: List<u8>? }
+pub type Traces { entry: Entry, pub readonly finished: List<u8>?, parked_size: Size }
 
 // Unless the basket is locked, read these before its file, which may move on meanwhile.
 pub fn Traces.read(store: Store, entry: Entry) -> Traces {
-  Traces { entry, finished: store.read_finished(entry.id) }
+  Traces {
+    entry,
+    finished: store.read_finished(entry.id),
+    parked_size: store.parked_size(entry.id),
+  }
 }
 
 // A basket that's being filed away is in both folders for a moment, with the same contents.
@@ -16,11 +20,15 @@ pub fn Traces.has_finished_since(self, contents: [u8]) -> Bool {
   @finished is some(filed) and filed != contents
 }
 
-// Refuses a file that isn't the basket's latest.
+// Refuses a file that isn't the basket's latest. `contents` leaves out a torn line.
 pub fn Traces.check(self, store: Store, contents: [u8]) {
   if @has_finished_since(contents) {
     ending = store.explain_ending(@entry.id)
     fail Refused { reason: "{ending}, and baskets/{@entry.file_name()} is an old copy" }
+  }
+
+  if contents.size < @parked_size {
+    fail Refused { reason: "the file of {@entry.id} is shorter than when it was last parked" }
   }
 }
 
