@@ -160,3 +160,28 @@ test "a new basket doesn't get the id of one whose size is still on record" {
     expect till("1", "new")[0] == "ok started 1-2"
   })
 }
+
+test "a basket isn't joined into the same one twice, even once its finished file is deleted" {
+  with_shop(() => {
+    backup = back_up()
+    _ = till("2", "new, join 1-1")
+    remove_file("shop/finished/1-1")
+    write_file(parked, backup)
+    expect run_till("2", "resume 2-1, join 1-1, close 27,45").stdout.lines()[1]
+      == "refused: 1-1 was joined into 2-1"
+    expect baskets("show 2-1").stdout == receipt.stdout.replace("1-1", "2-1")
+  })
+}
+
+test "a split doesn't mistake its new basket for an earlier one whose files are all gone" {
+  with_shop(() => {
+    _ = till("1", "new, 6*10, split 10, park, resume 1-2, close")
+    for path in ["shop/finished/1-2", "shop/tills/1.serial"] { remove_file(path) }
+    expect run_till("1", "resume 1-1, split 6*10, split 5*10").stdout.lines()[1..4] == [
+      "refused: 1-2 was split off before; try again",
+      "left in 1-1: 0 products, R$ 0,00",
+      "ok split off and parked 1-3: 1 product, R$ 27,45",
+    ]
+    expect baskets("show 1-2") == refused("there's no basket 1-2")
+  })
+}

@@ -42,6 +42,10 @@ pub fn join(store: Store, edit target: Held, id: BasketId) {
   claim before decide(_, _, _) { Held.move_to returned _ }
 
   var source = Held.lock_parked(store, id)
+  if target.journal.basket.taken_in.has(id) {
+    fail Refused { reason: "{id} was joined into {target.entry.id}" }
+  }
+
   source.move_to(:joining(target.entry.id))
   decide(edit target, :took_in(id, source.items()), source)
 }
@@ -62,8 +66,15 @@ pub fn split(store: Store, till: TillName, edit source: Held, part: Items) -> Ba
   }
 
   var target = Held.create(store, till, :splitting(source.entry.id))
-  target.commit(:split_from(source.entry.id, part))
   id = target.entry.id
+
+  // An id comes round again only if its files and the till's serial number have all been deleted.
+  if source.journal.basket.split_off.has(id) {
+    target.discard()
+    fail Refused { reason: "{id} was split off before; try again" }
+  }
+
+  target.commit(:split_from(source.entry.id, part))
   decide(edit source, :gave_up(id, part), target)
   id
 }
