@@ -37,6 +37,8 @@ pub fn Held.resume(store: Store, id: BasketId, till: TillName) -> Held {
 
 // Takes a basket whose owner has died, without any line that the crash tore.
 pub fn Held.take_over(store: Store, entry: Entry) -> Held {
+  claim if succeeds { result.entry == entry }
+
   path = store.path_of(entry)
   abandoned = lock_named(path) else fail store.explain_absence(entry.id)
   contents = abandoned.read_all()
@@ -121,6 +123,15 @@ pub fn Held.commit(edit self, event: Event) {
 }
 
 pub fn Held.park(take self) {
+  claim if succeeds {
+    any io.rename_new(from, to, _) returned _ {
+      from == @store.path_of(@entry)
+        and to == @store.path_of(Entry { id: @entry.id, place: :parked })
+    }
+  }
+
+  claim never uses files except [Store.note_parked_size, io.rename_new]
+
   @store.note_parked_size(@entry.id, @journal.size)
   @move_to(:parked)
 }
@@ -153,6 +164,10 @@ pub fn Held.finish_filing(take self) {
 }
 
 pub fn Held.discard(take self) {
+  claim if succeeds {
+    any io.remove(path, _) returned _ { path == @store.path_of(@entry) }
+  }
+
   @store.forget_parked_size(@entry.id)
   io.remove(@store.path_of(@entry))
 }

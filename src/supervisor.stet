@@ -9,6 +9,15 @@ import ./transfer
 // Takes a basket from a dead till, and puts it where its journal says that it belongs. It can be
 // interrupted at any point, and run again. Returns what to print.
 pub fn recover(store: Store, id: BasketId) -> Text {
+  // Once it's parked or filed away, nobody would settle the baskets that are tied to it.
+  claim before Held.park(basket) {
+    if basket.entry.place is :open(_) { transfer.settle_interrupted returned _ }
+  }
+
+  claim before Held.discard(basket) {
+    if basket.entry.place is :open(_) { transfer.settle_interrupted returned _ }
+  }
+
   entry = store.find(id) else fail store.explain_absence(id)
   if entry.place is :parked {
     fail Refused { reason: "{id} is parked, so any till can resume it" }

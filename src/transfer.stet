@@ -21,7 +21,44 @@ pub table Outcome | wording: Str {
   split_undone    | "wasn't split off"
 }
 
+spec fn is_tied(tied: Entry, decider: BasketId) -> Bool {
+  tied.place == :joining(decider) or tied.place == :splitting(decider)
+}
+
+// Whether the items of a tied basket are in the deciding one: they've come in, or haven't left.
+spec fn has_items_of(decider: Basket, tied: Entry) -> Bool {
+  if tied.place is :joining(_) {
+    decider.taken_in.has(tied.id)
+  } else {
+    not decider.split_off.has(tied.id)
+  }
+}
+
+// How many units of a product two baskets will have between them, if they're settled as they are.
+spec fn count_once_settled(decider: Held, tied: Held, code: Code) -> Int {
+  kept = if has_items_of(decider.journal.basket, tied.entry) { 0 } else { tied.items().count(code) }
+  decider.items().count(code) + kept
+}
+
+// Whether this event moves exactly the tied basket's items, which haven't moved yet.
+spec fn is_due(event: Event, decider: Held, tied: Held) -> Bool {
+  match event {
+    :took_in(id, items) => id == tied.entry.id
+      and tied.entry.place == :joining(decider.entry.id)
+      and not decider.journal.basket.taken_in.has(id)
+      and every code: Code { items.count(code) == tied.items().count(code) }
+    :gave_up(id, items) => id == tied.entry.id
+      and tied.entry.place == :splitting(decider.entry.id)
+      and not decider.journal.basket.split_off.has(id)
+      and every code: Code { items.count(code) == tied.items().count(code) }
+    else => false
+  }
+}
+
 fn outcome(decider: Basket, tied: Entry) -> Outcome {
+  claim (result is :join_made | :split_undone) == has_items_of(decider, tied)
+  claim (result is :join_made | :join_undone) == (tied.place is :joining(_))
+
   match tied.place {
     :joining(_) => if decider.taken_in.has(tied.id) { :join_made } else { :join_undone }
     :splitting(_) => if decider.split_off.has(tied.id) { :split_made } else { :split_undone }
@@ -40,6 +77,16 @@ pub fn join(store: Store, edit target: Held, id: BasketId) {
   }
 
   claim before decide(_, _, _) { Held.move_to returned _ }
+
+  // A crash before the line leaves what the two baskets had.
+  claim before decide(decider, _, tied) {
+    any Held.lock_parked(_, locked) returned source {
+      locked == id and tied.entry.id == id and every code: Code {
+        count_once_settled(decider, tied, code)
+          == (old target).items().count(code) + source.items().count(code)
+      }
+    }
+  }
 
   var source = Held.lock_parked(store, id)
   if target.journal.basket.taken_in.has(id) {
@@ -65,6 +112,13 @@ pub fn split(store: Store, till: TillName, edit source: Held, part: Items) -> Ba
     }
   }
 
+  // A crash before the line leaves what the one basket had.
+  claim before decide(decider, _, tied) {
+    every code: Code {
+      count_once_settled(decider, tied, code) == (old source).items().count(code)
+    }
+  }
+
   var target = Held.create(store, till, :splitting(source.entry.id))
   id = target.entry.id
 
@@ -80,6 +134,23 @@ pub fn split(store: Store, till: TillName, edit source: Held, part: Items) -> Ba
 }
 
 fn decide(edit decider: Held, event: Event, take tied: Held) {
+  proved require is_due(event, decider, tied)
+
+  // No item is lost or doubled, whether or not the line is in the journal that settles them.
+  claim every code: Code {
+    count_once_settled(decider, tied, code) == count_once_settled(old decider, tied, code)
+  }
+
+  claim before settle(by, settled) {
+    identical(settled.entry, tied.entry) and every code: Code {
+      count_once_settled(by, settled, code) == count_once_settled(old decider, tied, code)
+    }
+  }
+
+  // After a disk error, nobody knows yet whether the line counts.
+  claim before settle(_, _) { Held.commit returned _ or Held.commit failed Refused(_) }
+  claim if succeeds or fails Refused(_) { settle called }
+
   decider.commit(event) catch Refused(refused) {
     _ = settle(decider, tied)
     fail refused
@@ -89,6 +160,28 @@ fn decide(edit decider: Held, event: Event, take tied: Held) {
 }
 
 fn settle(decider: Held, take tied: Held) -> Outcome {
+  proved require is_tied(tied.entry, decider.entry.id)
+
+  // The tied basket keeps its items exactly when the deciding one doesn't have them.
+  spec keeps_items = not has_items_of(decider.journal.basket, (old tied).entry)
+  claim before Held.park(parked) {
+    keeps_items and parked.entry == tied.entry and identical(parked.journal, tied.journal)
+  }
+
+  claim if keeps_items { Held.commit never called }
+  claim before Held.file_away(_) { not keeps_items }
+  claim before Held.finish_filing(_) { not keeps_items }
+  claim before Held.discard(gone) { not keeps_items and gone.entry == tied.entry }
+  claim if succeeds and keeps_items { Held.park returned _ }
+  claim if succeeds and not keeps_items { Held.discard returned _ }
+  claim never uses files except [
+    Held.park,
+    Held.commit,
+    Held.file_away,
+    Held.finish_filing,
+    Held.discard,
+  ]
+
   decided = outcome(decider.journal.basket, tied.entry)
   match decided {
     :join_made if tied.journal.basket.ending is not none => tied.finish_filing()
@@ -105,9 +198,27 @@ fn settle(decider: Held, take tied: Held) -> Outcome {
 
 // Settles whatever a crash left tied to this basket, and returns a line about each.
 pub fn settle_interrupted(store: Store, decider: Held) -> Text {
+  claim before settle(by, _) { identical(by.journal, decider.journal) }
+  claim if succeeds {
+    any Store.entries(_) returned entries {
+      every entry in entries {
+        if is_tied(entry, decider.entry.id) {
+          any settle(_, tied) returned _ { tied.entry == entry }
+        }
+      }
+    }
+  }
+
   id = decider.entry.id
   var report = ""
-  for entry in store.entries() {
+  listed = store.entries()
+  for at, entry in listed {
+    invariant every done in listed[..at] {
+      if is_tied(done, id) {
+        any settle(_, tied) returned _ { tied.entry == done }
+      }
+    }
+
     if entry.place != :joining(id) and entry.place != :splitting(id) { continue }
     decided = settle(decider, Held.take_over(store, entry))
     report.add("{entry.id} {decided.wording}\n")
