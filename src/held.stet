@@ -55,13 +55,19 @@ pub fn Held.take_over(store: Store, entry: Entry) -> Held {
 }
 
 pub fn Held.lock_parked(store: Store, id: BasketId) -> Held {
+  // No till is given a basket that the store has finished.
+  claim if succeeds {
+    result.journal.basket.ending is none
+      and any Store.read_finished(_, asked) returned filed { asked == id and filed is none }
+  }
+
   entry = Entry { id, place: :parked }
   file = lock_named(store.path_of(entry)) else fail store.explain_absence(id)
   contents = file.read_all()
   replayed = journal.replay_whole(contents) catch damage { fail damage.refusal(id) }
   check_is_latest(store, entry, contents)
 
-  // This happens only if someone has put a finished basket's file back.
+  // This happens only if someone has moved a finished basket's file back.
   if replayed.basket.ending is not none { fail Refused { reason: "{id} is finished" } }
   Held { store, entry, journal: replayed, file }
 }
@@ -103,6 +109,13 @@ pub fn Held.items(self) -> read Items { @journal.basket.items }
 pub fn Held.commit(edit self, event: Event) {
   claim if succeeds { io.File.add returned _ and io.File.sync returned _ }
   claim before io.File.sync(_) { io.File.add returned _ }
+  claim io.File.add.calls.size <= 1
+  claim before io.File.add(_, added) {
+    any Journal.record(_, recorded) returned line {
+      identical(recorded, event) and added == line.bytes
+    }
+  }
+
   claim if fails Refused(_) { io.File.add never called }
   claim @entry == old @entry
   claim if succeeds {
@@ -141,6 +154,14 @@ pub fn Held.park(take self) {
 pub fn Held.file_away(take self) {
   require @journal.basket.ending is not none
   claim before io.remove(_, _) { io.save_new returned _ }
+  claim if succeeds {
+    any io.save_new(path, saved, _) returned _ {
+      path == @store.finished_path(@entry.id)
+        and any io.File.read_all(_, _) returned contents { saved == contents }
+    }
+  }
+
+  claim never uses files except [files.read, io.save_new, Held.discard]
 
   io.save_new(@store.finished_path(@entry.id), @file.read_all())
   @discard()
@@ -151,6 +172,13 @@ pub fn Held.file_away(take self) {
 pub fn Held.finish_filing(take self) {
   require @journal.basket.ending is not none
   claim before io.remove(_, _) { io.save returned _ or io.save_new returned _ }
+
+  // A finished file is only ever replaced by the bytes that were just read from it.
+  claim before io.save(path, saved, _) {
+    last io.read(from, _) returned filed and from == path and filed == saved
+  }
+
+  claim never uses files except [files.read, io.save, io.save_new, Held.discard]
 
   path = @store.finished_path(@entry.id)
   contents = @file.read_all()

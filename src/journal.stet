@@ -27,6 +27,8 @@ pub fn Journal.new() -> Journal { Journal {} }
 
 // Applies the event, and returns the line to add to the file.
 pub fn Journal.record(edit self, event: Event) -> Text {
+  claim if succeeds { result.bytes.ends_with(" {json.encode(event)}\n") }
+
   payload = json.encode(event)
   line = "{@checksum_with(payload).hex(8)} {payload}\n"
   @advance(event, payload, line.size)

@@ -2,6 +2,7 @@
 import cli
 import io
 import system
+import ./held { Held }
 import ./names { BasketId, TillName }
 import ./price_file
 import ./refusal { Refused }
@@ -9,6 +10,16 @@ import ./store { Store }
 import ./supervisor
 import ./survey
 import ./till
+
+// Nothing else may replace a file, since that could be a receipt.
+claim never uses io.save except [
+  price_file.install,
+  Store.next_id,
+  Store.note_parked_size,
+  Held.finish_filing,
+]
+
+claim never uses io.rename except [Held.take_over]
 
 // Shares baskets between the tills of a store, through a folder.
 data Options {

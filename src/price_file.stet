@@ -15,12 +15,22 @@ pub fn install(store: Path, contents: [u8]) -> PriceList {
 }
 
 pub type PriceFile { path: Path, contents: List<u8>? = none, list: PriceList = PriceList {} }
+  // The parsed list is never out of step with the bytes that it's remembered for.
+  claim if @contents is some(contents) { is_list_in(contents, @list) }
+
+pub spec fn is_list_in(contents: [u8], list: PriceList) -> Bool {
+  prices.parse(contents) returns parsed and identical(parsed, list)
+}
 
 pub fn PriceFile.in_store(store: Path) -> PriceFile { PriceFile { path: "{store}/prices.csv" } }
 
 // The file is read every time, or a till that had been on for longer would charge older prices than
 // its neighbor. Only the parsing is saved.
 fn PriceFile.refresh(edit self) {
+  claim if succeeds {
+    last io.read(path, _) returned contents and path == @path and is_list_in(contents, @list)
+  }
+
   contents = io.read(@path)
   if @contents != contents {
     @list = parse(contents)
@@ -34,6 +44,15 @@ pub fn PriceFile.product(edit self, code: Code) -> Product {
 }
 
 pub fn PriceFile.bill_for(edit self, items: Items) -> Bill {
+  // The bill is for these items, at the prices that the file holds now.
+  claim if succeeds {
+    any io.read(path, _) returned contents {
+      any bill.make(list, billed) returned made {
+        path == @path and is_list_in(contents, list) and identical(billed, items) and made == result
+      }
+    }
+  }
+
   @refresh()
   bill.make(@list, items) catch bill.Problem(problem) { fail Refused { reason: problem.message() } }
 }

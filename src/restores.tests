@@ -46,6 +46,15 @@ test "a closed basket that's put back as an open one isn't recovered" {
   })
 }
 
+test "a closed basket isn't resumed even if its finished file has been cut back to the old copy" {
+  with_shop(() => {
+    backup = back_up()
+    _ = till("1", "resume 1-1, close")
+    for path in [parked, "shop/finished/1-1"] { write_file(path, backup) }
+    expect run_till("2", "resume 1-1").stdout == "refused: the file of 1-1 has been cut short\n"
+  })
+}
+
 test "a joined basket that's put back doesn't double its items" {
   with_shop(() => {
     backup = back_up()

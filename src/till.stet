@@ -103,6 +103,12 @@ fn Till.resume(edit self, id: BasketId) -> Text {
 }
 
 fn Till.scan(edit self, code: Code, quantity: Quantity) -> Text {
+  claim if succeeds {
+    any Held.commit(_, event) returned _ { event == :scanned(code, quantity) }
+  }
+
+  claim Held.commit.calls.size <= 1
+
   product = @prices.product(code)
   @in_hand().commit(:scanned(code, quantity))
   count = @in_hand().items().count(code)
@@ -111,6 +117,12 @@ fn Till.scan(edit self, code: Code, quantity: Quantity) -> Text {
 }
 
 fn Till.void(edit self, code: Code, quantity: Quantity) -> Text {
+  claim if succeeds {
+    any Held.commit(_, event) returned _ { event == :voided(code, quantity) }
+  }
+
+  claim Held.commit.calls.size <= 1
+
   @in_hand().commit(:voided(code, quantity))
   "ok voided {quantity} of {code}: {@in_hand().items().count(code)} in the basket"
 }
@@ -138,6 +150,36 @@ fn Till.split(edit self, part: Items) -> Text {
 }
 
 fn Till.close(edit self, paid: Reais?) -> Text {
+  // What's saved is the bill of the basket in hand, and only if that's the amount paid.
+  claim before Held.commit(basket, event) {
+    old @held is some(in_hand)
+      and basket.entry == in_hand.entry
+      and event is :closed(saved)
+      and (paid is none or paid == saved.total)
+      and any PriceFile.bill_for(_, billed) returned made {
+        identical(billed, in_hand.items()) and made == saved
+      }
+  }
+
+  // What's printed is what was saved.
+  claim if succeeds {
+    any Held.commit(basket, event) returned _ {
+      event is :closed(saved) and result == closing_reply(basket.entry.id, saved)
+    }
+  }
+
+  // At the right amount, or with none, it goes ahead.
+  claim after PriceFile.bill_for(_, _) returned made {
+    if paid is none or paid == made.total { Held.commit called }
+  }
+
+  // The store had no finished basket with this id, and now it has.
+  claim if succeeds {
+    old @held is some(in_hand)
+      and @held is none
+      and any Held.file_away(filed) returned _ { filed.entry == in_hand.entry }
+  }
+
   receipt = @bill()
   if paid is some(amount) and amount != receipt.total {
     fail Refused { reason: "the total is R$ {money.format(receipt.total)}" }
@@ -147,5 +189,7 @@ fn Till.close(edit self, paid: Reais?) -> Text {
   basket = @held.take() else panic("it was just committed to")
   id = basket.entry.id
   basket.file_away()
-  "{receipt.itemize()}\nok closed {id}"
+  closing_reply(id, receipt)
 }
+
+fn closing_reply(id: BasketId, receipt: Bill) -> Text { "{receipt.itemize()}\nok closed {id}" }

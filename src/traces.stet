@@ -15,9 +15,10 @@ pub fn Traces.read(store: Store, entry: Entry) -> Traces {
   }
 }
 
-// A basket that's being filed away is in both folders for a moment, with the same contents.
+// A basket that's being filed away is in both folders for a moment, with the same contents. A
+// parked one never is.
 pub fn Traces.has_finished_since(self, contents: [u8]) -> Bool {
-  @finished is some(filed) and filed != contents
+  @finished is some(filed) and (filed != contents or @entry.place is :parked)
 }
 
 // Refuses a file that isn't the basket's latest. `contents` leaves out a torn line.
