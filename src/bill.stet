@@ -69,6 +69,7 @@ pub fn make(list: PriceList, items: Items) -> Bill {
     every line in result.lines {
       line.quantity == items.count(line.code)
         and line.amount.units == cost(list, line.code, line.quantity)
+        and line.amount.units == line.quantity * line.unit_price.units
     }
   }
 
@@ -109,6 +110,40 @@ pub proof fn same_goods_same_total(list: PriceList, a: Items, b: Items) {
 pub proof fn joining_never_costs_more(list: PriceList, code: Code, a: Quantity, b: Quantity) {
   require a + b <= Int.max_value()
   claim cost(list, code, a + b) <= cost(list, code, a) + cost(list, code, b)
+}
+
+// The shopkeeper never pays more for a joined basket than for the two that went into it.
+pub proof fn joined_total_is_no_more(list: PriceList, a: Items, b: Items, joined: Items) {
+  require every code: Code { joined.count(code) == a.count(code) + b.count(code) }
+  claim total_cost(list, joined) <= total_cost(list, a) + total_cost(list, b)
+
+  entries = joined.counts.entry_list()
+  total_by_codes(list, a, joined)
+  total_by_codes(list, b, joined)
+  prove every entry in entries {
+    cost(list, entry.key, entry.value)
+      <= cost(list, entry.key, a.count(entry.key)) + cost(list, entry.key, b.count(entry.key))
+  } by {
+    if a.count(entry.key) >= 1 and b.count(entry.key) >= 1 {
+      joining_never_costs_more(list, entry.key, a.count(entry.key), b.count(entry.key))
+    }
+  }
+}
+
+// A total can be added up over the products of any basket that has all of its own.
+proof fn total_by_codes(list: PriceList, items: Items, wider: Items) {
+  require wider.includes(items)
+  claim total_cost(list, items)
+    == wider.counts.entry_list().sum(entry => cost(list, entry.key, items.count(entry.key)))
+
+  // Both sides add up a table with a cell for each pair of entries, which is 0 unless they match.
+  sum_by_rows_or_columns(
+    items.counts.entry_list(),
+    wider.counts.entry_list(),
+    (entry, other) => if entry.key == other.key { cost(list, entry.key, entry.value) } else { 0 },
+    entry => cost(list, entry.key, entry.value),
+    other => cost(list, other.key, items.count(other.key)),
+  )
 }
 
 pub fn Bill.itemize(self) -> Text {
