@@ -1,4 +1,5 @@
 // Puts old copies of baskets' files back, as a restore from a backup would.
+import tasks
 import server/scenarios { CommandResult, read_file, remove_file, write_file }
 import ./shop { ask, baskets, refused, run_till, start_till, till, with_shop }
 
@@ -192,5 +193,30 @@ test "a split doesn't mistake its new basket for an earlier one whose files are 
       "ok split off and parked 1-3: 1 product, R$ 27,45",
     ]
     expect baskets("show 1-2") == refused("there's no basket 1-2")
+  })
+}
+
+test "a basket that's put back isn't resumed at any moment of its close" {
+  with_shop(() => {
+    backup = back_up()
+    process = start_till("1")
+    expect ask(process, "resume 1-1").starts_with("ok")
+    write_file(parked, backup)
+    rival = start_till("2")
+    expect ask(rival, "help") == "ok"
+    (resumed, closed) = simulate(only: [], () => {
+      tasks.all(() => ask(rival, "resume 1-1"), () => ask(process, "close"))
+    })
+
+    expect resumed.starts_with("refused: 1-1 ") and closed == "ok closed 1-1"
+  })
+}
+
+test "a finished file that's moved back isn't resumed" {
+  with_shop(() => {
+    _ = till("1", "new, 5*10, close")
+    write_file(parked, read_file("shop/finished/1-1") else "")
+    remove_file("shop/finished/1-1")
+    expect run_till("2", "resume 1-1").stdout == "refused: 1-1 is finished\n"
   })
 }

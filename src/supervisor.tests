@@ -1,5 +1,5 @@
 import tasks
-import server/scenarios { CommandResult, power_loss, read_file, write_file }
+import server/scenarios { CommandResult, power_loss, read_file, remove_file, write_file }
 import ./shop { ask, baskets, refused, run_till, start_till, till, with_shop }
 
 with scenarios
@@ -74,5 +74,42 @@ test "a till that restarts names the basket that it left, and can serve others m
     }
 
     expect baskets("recover 1-1") == recovered
+  })
+}
+
+test "a damaged basket isn't recovered, and is left as it is" {
+  with_shop(() => {
+    abandon_basket()
+    path = "shop/baskets/1-1.open.1"
+    damaged = (read_file(path) else "").replace(",12]", ",13]")
+    write_file(path, damaged)
+    expect baskets("recover 1-1") == refused("the file of 1-1 is damaged at line 1")
+    expect read_file(path) == damaged
+  })
+}
+
+test "a basket that's tied to a dead till's is out of reach until that one is recovered" {
+  with_shop(() => {
+    abandon_basket()
+    _ = till("2", "new, 30")
+    (place, doing) = each(("joining", "joined into"), ("splitting", "split from"))
+    write_file("shop/baskets/2-1.{place}.1-1", read_file("shop/baskets/2-1.parked") else "")
+    remove_file("shop/baskets/2-1.parked")
+
+    reason = "2-1 is being {doing} 1-1; if that's stuck, recover 1-1"
+    expect baskets("recover 2-1") == refused(reason) and baskets("show 2-1") == refused(reason)
+    expect run_till("2", each("resume 2-1", "new, join 2-1")).stdout.contains("refused: {reason}\n")
+  })
+}
+
+test "a close that was interrupted after its receipt was filed is finished with the same receipt" {
+  with_shop(() => {
+    _ = till("1", "new, 30, close")
+    finished = read_file("shop/finished/1-1") else ""
+    write_file("shop/baskets/1-1.open.1", finished)
+    expect baskets("show 1-1") == refused("1-1 is being closed; if that's stuck, recover 1-1")
+    expect baskets("recover 1-1").stdout
+      == "1-1 had been closed\n30  Sal 1 kg  1 x  2,15  2,15\nTOTAL R$ 2,15\n"
+    expect read_file("shop/finished/1-1") == finished and baskets("list").stdout == ""
   })
 }

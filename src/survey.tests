@@ -50,3 +50,16 @@ test "a list that's made during a join doesn't count the items twice" {
     expect listed.stdout.contains("R$ 2,15") or listed.stdout.contains("being joined into 2-1")
   })
 }
+
+test "a basket that's being closed isn't taken for an old copy" {
+  with_shop(() => {
+    process = start_till("1")
+    for line in ["new", "30"] { expect ask(process, line).starts_with("ok") }
+    (listed, reply) = simulate(only: [], () => {
+      tasks.all(() => baskets("list"), () => ask(process, "close"))
+    })
+
+    expect reply == "ok closed 1-1" and listed.exit_code == 0
+    expect listed.stdout is "" | "1-1  open at till 1  1 product, R$ 2,15\n"
+  })
+}

@@ -1,6 +1,8 @@
+import sim
 import tasks
 import unix
 import server/scenarios { CommandResult, read_file, remove_file, run_command, write_file }
+import ./mishaps { most_file_operations }
 import ./shop { ask, baskets, refused, run_till, start_till, till, with_shop }
 
 with scenarios
@@ -162,5 +164,37 @@ test "an id that's too long for a file's name doesn't stop the till" {
 
     longest = "a".repeat(64)
     _ = till(longest, "new, 2*10, split 10, join {longest}-2, close")
+  })
+}
+
+test "a till that stalls at any point of a claim doesn't get a basket that has moved on" {
+  (operation, ending) = (each(1..=most_file_operations), each("park", "close"))
+  with_shop(() => {
+    _ = till("1", "new, 10")
+    (stalled, rival) = sim.pause_at_file_operation(
+      operation,
+      1m,
+      () => run_till("2", "resume 1-1, 20"),
+      _ => run_till("3", "resume 1-1, 30, {ending}"),
+    )
+
+    if operation == most_file_operations { expect rival is none }
+    shown = baskets("show 1-1").stdout
+    expect shown.contains("Leite")
+    expect shown.contains("Arroz") == (stalled.exit_code == 0)
+    expect shown.contains("Sal") == (rival?.exit_code == 0)
+    expect stalled.exit_code == 0 or (stalled.exit_code == 1 and rival?.exit_code == 0)
+  })
+}
+
+test "a basket with a product that has left the list can be resumed, but not closed" {
+  with_shop(() => {
+    _ = till("1", "new, 30")
+    write_file("shop/prices.csv", "code;name;from;price\n10;Leite 1 L;1;6\n")
+    expect run_till("2", "resume 1-1, close").stdout.lines() == [
+      "ok resumed 1-1: 1 product, no total: 30 isn't on the price list",
+      "refused: 30 isn't on the price list",
+      "ok parked 1-1",
+    ]
   })
 }
