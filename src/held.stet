@@ -22,6 +22,8 @@ pub unique type Held {
 
 // Makes an empty basket, with one of the till's ids.
 pub fn Held.create(store: Store, till: TillName, place: Place) -> Held {
+  claim before io.rename_new(_, _, _) { io.File.lock returned _ }
+
   entry = Entry { id: store.next_id(till), place }
   draft = store.draft_path(Str(till))
   file = write_locked(draft, [])
@@ -38,6 +40,9 @@ pub fn Held.resume(store: Store, id: BasketId, till: TillName) -> Held {
 // Takes a basket whose owner has died, without any line that the crash tore.
 pub fn Held.take_over(store: Store, entry: Entry) -> Held {
   claim if succeeds { result.entry == entry }
+  claim before io.rename(_, _, _) {
+    is_locked_at(store.path_of(entry)) and write_locked returned _ and io.File.close never called
+  }
 
   path = store.path_of(entry)
   abandoned = lock_named(path) else fail store.explain_absence(entry.id)
@@ -55,6 +60,8 @@ pub fn Held.take_over(store: Store, entry: Entry) -> Held {
 }
 
 pub fn Held.lock_parked(store: Store, id: BasketId) -> Held {
+  claim if succeeds { is_locked_at(store.path_of(result.entry)) }
+
   // No till is given a basket that the store has finished.
   claim if succeeds {
     result.journal.basket.ending is none
@@ -79,8 +86,16 @@ fn check_is_latest(store: Store, entry: Entry, contents: [u8]) {
   Traces.read(store, entry).check(store, contents)
 }
 
+spec fn is_locked_at(path: Path) -> Bool {
+  any lock_named(named) returned some(_) { named == path }
+}
+
 // Locks the file that has this name. Returns none if it's missing, or if someone else has it.
 fn lock_named(path: Path) -> io.File? {
+  claim if succeeds and result is not none { io.File.lock returned _ }
+  claim before io.File.lock(_, _, is_shared) { not is_shared }
+  claim before io.stat(_) { io.File.lock returned _ }
+
   file = io.open_to_write(path, create: false) catch io.Error { reason: :missing, .. } {
     return none
   }

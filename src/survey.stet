@@ -69,6 +69,9 @@ fn look(store: Store, is_wanted: fn(Entry) -> Bool) -> List<Sighting> {
 }
 
 fn look_at(store: Store, entry: Entry) -> Sighting? {
+  // In the other order, a basket that had just been closed would look like an old copy.
+  claim before io.File.read_exact(_, _, _) { Traces.read returned _ }
+
   file = io.open(store.path_of(entry)) catch io.Error { reason: :missing, .. } { return none }
   is_abandoned = entry.place is :open(_) and not is_locked(file)
   known = Traces.read(store, entry)
