@@ -21,11 +21,12 @@ pub fn stop(process: HostProcess) {
 }
 
 pub fn recover_all() {
-  for line in baskets("list").stdout.lines() {
-    if line.contains("abandoned") { expect baskets("recover {line.cut(' ').0}").exit_code == 0 }
-  }
+  listed = baskets("list").stdout
+  abandoned = listed.lines().filter(line => line.contains("abandoned"))
+  for line in abandoned { expect baskets("recover {line.cut(' ').0}").exit_code == 0 }
 
-  expect baskets("list").stdout.lines().all(line => line.contains(" parked "))
+  left = if abandoned.is_empty() { copy listed } else { baskets("list").stdout }
+  expect left.lines().all(line => line.contains(" parked "))
 }
 
 // Types a line, and kills the till just before that file operation. Returns false if there aren't
