@@ -66,6 +66,12 @@ fn read_input(edit input: io.Reader) -> Input {
 fn say(reply: Str) { io.write_stdout("{reply}\n") }
 
 fn Till.answer(edit self, asked: Request) -> Text {
+  // A basket is closed only on request, for the amount that was typed.
+  claim before Till.close(_, paid) { asked == :close(paid) }
+  claim if succeeds and asked is :close(_) {
+    any Till.close(_, _) returned reply { reply == result }
+  }
+
   match asked {
     :new => @start_basket()
     :scan(code, quantity) => @scan(code, quantity)
