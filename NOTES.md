@@ -12,6 +12,8 @@
   it kept, so that the operator knows where to go on.
 - **Who is a supervisor?** Anyone who may write to the shared folder. There's no sign-in.
 - **Are there goods sold by weight?** None: quantities are whole units, so nothing is ever rounded.
+- **What should happen to a basket's file that's restored from a backup, or cut short?** It's
+  refused, and never removed or repaired, so a person has to choose which copy is right.
 
 ## Rules that must always hold
 1. Every scanned item is in exactly one basket, even after a crash in the middle of a join or a
@@ -36,7 +38,10 @@
   end of its file, go unnoticed: check the last change that `recover` prints.
 - An old copy of a basket's file that's put back, as from a backup, is refused and left untouched if
   the basket has finished. If the basket has two files in baskets/, both are refused until someone
-  removes one.
+  removes one. A restore goes unnoticed if it also takes back finished/ and sizes/, if the basket's
+  file in finished/ has been deleted, or if it overwrites the file that a running till has open.
+- A till that finds its basket already in finished/ when it closes stops, as at a disk error.
+- A join or a split is refused if the basket in hand has already taken in, or split off, that id.
 - A code that isn't on the price list can't be scanned. If a product leaves the list while it's in a
   basket, that basket has no total and can't be closed until the product is voided or listed again.
 - A price list is refused whole if a product has no row from 1 unit, or if its later rows don't rise

@@ -55,25 +55,54 @@ if the till dies, and hands it over by a rename, as from `1-1.open.1` to `1-1.pa
 split happens at one line in one journal, and recovery makes the other basket agree with that line
 ([src/transfer.stet](src/transfer.stet)). No lock covers the whole store.
 
+An old copy of a journal, or one that has lost its last lines, still has good checksums. So before a
+basket is used, it's compared with the rest of the folder ([src/traces.stet](src/traces.stet)):
+finished/, any second file, and the size that was noted in sizes/ when it was last parked.
+
 ## What's proved
 
-- A bill has a line for each product, at the lowest price that its quantity has earned, and the
-  total is the exact sum. Two baskets with the same goods have the same total under the same price
-  list, and no product costs more in one basket than it did in two.
-- A scan or a void changes just its own product's count, by just its quantity. In a join, the basket
-  in hand gains exactly what was read from the parked one. In a split, it loses exactly what has
-  already been saved for the new one.
-- A basket that's closed, or joined into another, refuses every further event.
-- Saving an event doesn't succeed until it has been written and synced.
+Each proof is about the steps that one process takes, whatever the disk answers. None says what the
+disk holds after a crash, or what another process does meanwhile.
+
+- **Prices.** A bill has a line for each product, at the lowest price that its quantity has earned,
+  and the total is the exact sum. Under one price list, two baskets with the same goods have the
+  same total, and a joined basket's total is never more than the two totals. Parsing the list is
+  only tested.
+- **Scans.** A scan or a void changes just its own product's count, by just its quantity, and
+  doesn't succeed until its line has been written and synced. That the line reads back as the same
+  event is only tested.
+- **Joins and splits.** The basket in hand gains exactly what was read from the parked one, or loses
+  exactly what has already been saved for the new one. When the other basket is settled, by the till
+  or by recovery, it's parked with its items exactly when the journal of the basket in hand says
+  that they aren't there, and otherwise it's removed. So the two have the same items between them,
+  whether or not that journal has the deciding line. Recovery settles every tied basket in the
+  folder's listing before it parks or files away the dead till's. That a crash leaves the journal
+  with or without that line, and the other basket under its tied name, is only tested.
+- **Closing.** `close` saves the bill of the basket in hand, at the prices that it has just read, and
+  its reply is made from that same bill. `close AMOUNT` saves nothing unless that's the total.
+  Reading the amount and laying out the receipt are only tested.
+- **Closing once.** A basket that's closed, or joined into another, refuses every further event. A
+  basket isn't resumed or joined if its file was found in finished/, and `close` succeeds only by
+  creating that file where there was none. Recovery replaces one only with the bytes that it has just
+  read from it. This stops holding if someone deletes that file and puts an old copy back.
+- **Locks.** A basket's file is locked before it's claimed or recovered, and a new one before it gets
+  its name. That this keeps other processes out is only tested.
+
+## What's checked at run time
+
+Whenever a journal is read, its checksums are checked, and that it isn't an old copy or cut short,
+within the limits in [NOTES.md](NOTES.md). It's also checked that only a basket that has ended is
+filed away.
 
 ## What's only tested
 
-The proofs are about one process. What happens between processes, and across crashes, is tested:
-
-- **No item is lost or doubled, and no confirmed scan is lost.** A simulation kills a till before
-  each file operation of a scan, void, park, join, split and close. It also cuts the power and fails
-  the disk, during those and during recovery. `test/kills.py` kills four real tills 240 times.
-- **One till has a basket, and one closes it.** Tills and supervisors race in simulation, and
-  `test/run.sh` uses the kernel's own locks.
-- Reading the price list, commands and journals, saying `ok` only after saving, and printing bills.
-  Whole sales are compared with a model of the shelf prices.
+- **No item is lost or doubled, and no confirmed scan is lost, across a crash.** A simulation kills a
+  till before each file operation of a scan, void, park, join, split and close. It also cuts the
+  power and fails the disk, during those and during recovery. Histories with a crash in each step
+  are compared with a model: a join or a split that's undone and tried again, a split that's joined
+  back, and generated ones of up to ten steps. `test/kills.py` kills four real tills 240 times.
+- **One till has a basket, and one closes it.** Tills and supervisors race in simulation, a claim is
+  stalled before each of its file operations, and `test/run.sh` uses the kernel's own locks.
+- **Damaged files and old copies are refused,** apart from the case that's proved above.
+- Reading commands, saying `ok` only after the other commands have saved, `list` and `show`. Whole
+  sales are compared with a model of the shelf prices.
