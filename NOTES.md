@@ -26,7 +26,8 @@
 
 ## Other rules
 - A till has one basket at a time, and a scan with none is refused. Only one process can run under a
-  till's name, which is up to 64 ASCII letters and digits. Codes are digits, and leading zeros count.
+  till's name, which is up to 64 ASCII letters and digits. Codes are digits, and leading zeros
+  count.
 - A till that's suspended or hung still owns its basket. Kill it before you recover.
 - A till stops at a disk error, or when it can't print a reply, and leaves its basket for recovery.
   When it restarts, it names that basket, but doesn't take it back by itself.
@@ -38,7 +39,7 @@
   end of its file, go unnoticed: check the last change that `recover` prints.
 - An old copy of a basket's file that's put back, as from a backup, is refused and left untouched if
   the basket has finished. If the basket has two files in baskets/, both are refused until someone
-  removes one. A restore goes unnoticed if it also takes back finished/ and sizes/, if the basket's
+  removes one. A restore goes unnoticed if it rolls back the whole folder, if the basket's
   file in finished/ has been deleted, or if it overwrites the file that a running till has open.
 - A till that finds its basket already in finished/ when it closes stops, as at a disk error.
 - A join or a split is refused if the basket in hand has already taken in, or split off, that id.

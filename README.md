@@ -78,15 +78,15 @@ disk holds after a crash, or what another process does meanwhile.
   whether or not that journal has the deciding line. Recovery settles every tied basket in the
   folder's listing before it parks or files away the dead till's. That a crash leaves the journal
   with or without that line, and the other basket under its tied name, is only tested.
-- **Closing.** `close` saves the bill of the basket in hand, at the prices that it has just read, and
-  its reply is made from that same bill. `close AMOUNT` saves nothing unless that's the total.
+- **Closing.** `close` saves the bill of the basket in hand, at the prices that it has just read,
+  and its reply is made from that same bill. `close AMOUNT` saves nothing unless that's the total.
   Reading the amount and laying out the receipt are only tested.
 - **Closing once.** A basket that's closed, or joined into another, refuses every further event. A
   basket isn't resumed or joined if its file was found in finished/, and `close` succeeds only by
-  creating that file where there was none. Recovery replaces one only with the bytes that it has just
-  read from it. This stops holding if someone deletes that file and puts an old copy back.
-- **Locks.** A basket's file is locked before it's claimed or recovered, and a new one before it gets
-  its name. That this keeps other processes out is only tested.
+  creating that file where there was none. Recovery replaces one only with the bytes that it has
+  just read from it. This stops holding if someone deletes that file and puts an old copy back.
+- **Locks.** A basket's file is locked before it's claimed or recovered, and a new one before it
+  gets its name. That this keeps other processes out is only tested.
 
 ## What's checked at run time
 
@@ -96,8 +96,8 @@ filed away.
 
 ## What's only tested
 
-- **No item is lost or doubled, and no confirmed scan is lost, across a crash.** A simulation kills a
-  till before each file operation of a scan, void, park, join, split and close. It also cuts the
+- **No item is lost or doubled, and no confirmed scan is lost, across a crash.** A simulation kills
+  a till before each file operation of a scan, void, park, join, split and close. It also cuts the
   power and fails the disk, during those and during recovery. Histories with a crash in each step
   are compared with a model: a join or a split that's undone and tried again, a split that's joined
   back, and generated ones of up to ten steps. `test/kills.py` kills four real tills 240 times.

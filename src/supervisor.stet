@@ -11,11 +11,15 @@ import ./transfer
 pub fn recover(store: Store, id: BasketId) -> Text {
   // Once it's parked or filed away, nobody would settle the baskets that are tied to it.
   claim before Held.park(basket) {
-    if basket.entry.place is :open(_) { transfer.settle_interrupted returned _ }
+    if basket.entry.place is :open(_) {
+      any transfer.settle_interrupted(_, decider) returned _ { decider.entry == basket.entry }
+    }
   }
 
   claim before Held.discard(basket) {
-    if basket.entry.place is :open(_) { transfer.settle_interrupted returned _ }
+    if basket.entry.place is :open(_) {
+      any transfer.settle_interrupted(_, decider) returned _ { decider.entry == basket.entry }
+    }
   }
 
   entry = store.find(id) else fail store.explain_absence(id)
