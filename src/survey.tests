@@ -24,6 +24,20 @@ test "the list tells a live till from a dead one" {
   })
 }
 
+test "a damaged size doesn't hide the other baskets" {
+  with_shop(() => {
+    park_three_carts()
+    write_file("shop/sizes/2-1", "many\n")
+    expect baskets("list").stdout == """
+      1-1  parked  2 products, R$ 29,60
+      2-1  parked  sizes/2-1 is damaged
+      3-1  parked  1 product, R$ 115,60
+
+      """
+    expect baskets("show 2-1") == refused("sizes/2-1 is damaged")
+  })
+}
+
 test "new prices change a parked basket's total, and not a receipt" {
   with_shop(() => {
     _ = till("1", "new, 30, park, new, 30, park, new, join 1-2, close")
