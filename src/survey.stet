@@ -13,6 +13,9 @@ data Sighting { entry: Entry, is_abandoned: Bool, traces: Traces, contents: List
 
 // A line for each basket that isn't finished.
 pub fn list(store: Store) -> Text {
+  // What's wrong with one basket goes in its own line, and doesn't hide the others.
+  claim not fails Refused(_)
+
   var prices = PriceFile.in_store(store.folder), rows = List<List<Text>>()
   for seen in look(store, _ => true) {
     summary = match seen.entry.place {
