@@ -60,10 +60,9 @@ fn read_number(path: Path) -> Size? {
 
 fn Store.size_path(self, id: BasketId) -> Path { "{@folder}/sizes/{id}" }
 
-// A journal only grows, so one that's shorter than this has lost lines, or is an old copy.
-pub fn Store.parked_size(self, id: BasketId) -> Size {
-  read_number(@size_path(id)) else fail Refused { reason: "sizes/{id} is damaged" }
-}
+// A journal only grows, so one that's shorter than this has lost lines, or is an old copy. Returns
+// none if the note is damaged.
+pub fn Store.parked_size(self, id: BasketId) -> Size? { read_number(@size_path(id)) }
 
 // That much of the journal has to be on the disk already.
 pub fn Store.note_parked_size(self, id: BasketId, size: Size) {

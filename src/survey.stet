@@ -11,11 +11,9 @@ import ./traces { Traces }
 
 data Sighting { entry: Entry, is_abandoned: Bool, traces: Traces, contents: List<u8> }
 
-// A line for each basket that isn't finished.
-pub fn list(store: Store) -> Text {
-  // What's wrong with one basket goes in its own line, and doesn't hide the others.
-  claim not fails Refused(_)
-
+// A line for each basket that isn't finished. It can't be refused, so that damage to one basket
+// goes in that basket's line, and doesn't hide the others.
+pub fn list(store: Store) -> Text fails io.Error {
   var prices = PriceFile.in_store(store.folder), rows = List<List<Text>>()
   for seen in look(store, _ => true) {
     summary = match seen.entry.place {

@@ -4,7 +4,7 @@ import ./names { Entry }
 import ./refusal { Refused }
 import ./store { Store }
 
-pub type Traces { entry: Entry, pub readonly finished: List<u8>?, parked_size: Size }
+pub type Traces { entry: Entry, pub readonly finished: List<u8>?, parked_size: Size? }
 
 // Unless the basket is locked, read these before its file, which may move on meanwhile.
 pub fn Traces.read(store: Store, entry: Entry) -> Traces {
@@ -28,7 +28,8 @@ pub fn Traces.check(self, store: Store, contents: [u8]) {
     fail Refused { reason: "{ending}, and baskets/{@entry.file_name()} is an old copy" }
   }
 
-  if contents.size < @parked_size {
+  least_size = @parked_size else fail Refused { reason: "sizes/{@entry.id} is damaged" }
+  if contents.size < least_size {
     fail Refused { reason: "the file of {@entry.id} is shorter than when it was last parked" }
   }
 }
