@@ -32,6 +32,9 @@ pub fn run(store: Store, name: TillName) -> Bool {
 }
 
 fn Till.serve(edit self, signals: sockets.SignalQueue) -> Bool {
+  // It leaves a basket behind only if a command, a reply or the parking itself has failed.
+  claim @held is none or Till.answer failed io.Error(_) or say failed _ or Till.park failed _
+
   var input = io.stdin(), all_accepted = true
   while next_line(edit input, signals) is some(line) {
     if line.is_blank() { continue }
