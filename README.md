@@ -41,7 +41,7 @@ The second till ends with:
 | `close [AMOUNT]` | Finishes the sale, and prints the receipt. With an amount, only if that's the total. |
 
 A reply's last line starts with `ok` or `refused`, and `ok` means that the change is on the disk. A
-till parks its basket when its input ends, or at SIGTERM, SIGINT or SIGHUP. The exit code is 1 if
+till parks its basket when its input ends or fails, or at SIGTERM, SIGINT or SIGHUP. The exit code is 1 if
 anything was refused, 2 for a wrong command line, and 3 if a file or the output failed.
 
 The price list has a row for each product from 1 unit, and one for each quantity at which its price

@@ -36,7 +36,17 @@ fn Till.serve(edit self, signals: sockets.SignalQueue) -> Bool {
   claim @held is none or Till.answer failed io.Error(_) or say failed _ or Till.park failed _
 
   var input = io.stdin(), all_accepted = true
-  while next_line(edit input, signals) is some(line) {
+  loop {
+    line = match next_input(edit input, signals) {
+      :line(bytes) => bytes.utf8_lossy()
+      :ended => break
+      // This is how the input ends when a terminal hangs up, or a scanner is unplugged.
+      :failed(error) => {
+        @leave()
+        fail error
+      }
+    }
+
     if line.is_blank() { continue }
     say(@answer(request.parse(line)) catch Refused(refused) {
       all_accepted = false
@@ -44,21 +54,20 @@ fn Till.serve(edit self, signals: sockets.SignalQueue) -> Bool {
     })
   }
 
-  if @held is not none { say(@park()) }
+  @leave()
   all_accepted
+}
+
+fn Till.leave(edit self) {
+  if @held is not none { say(@park()) }
 }
 
 type Input = line(List<u8>) | ended | failed(io.Error)
 
 // Signals are only looked at here, so they never interrupt a command.
-fn next_line(edit input: io.Reader, signals: sockets.SignalQueue) -> Text? {
+fn next_input(edit input: io.Reader, signals: sockets.SignalQueue) -> Input {
   (read, signal) = tasks.race(() => read_input(edit input), () => signals.next())
-  if signal is not none { return none }
-  match read {
-    :line(line) => line.utf8_lossy()
-    :ended => none
-    :failed(error) => fail error
-  }
+  if signal is none { read } else { :ended }
 }
 
 fn read_input(edit input: io.Reader) -> Input {
