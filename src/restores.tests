@@ -1,6 +1,7 @@
 // Puts old copies of baskets' files back, as a restore from a backup would.
 import tasks
 import server/scenarios { CommandResult, read_file, remove_file, write_file }
+import ./mishaps { stop }
 import ./shop { ask, baskets, refused, run_till, start_till, till, with_shop }
 
 with scenarios
@@ -148,6 +149,32 @@ test "an abandoned basket that has lost lines that it was parked with isn't reco
     remove_file(parked)
     write_file("shop/baskets/1-1.open.2", kept + each("", "0badc0de {"\0".repeat(99)}"))
     expect baskets("recover 1-1") == refused(cut_short)
+  })
+}
+
+const abandoned = "shop/baskets/1-1.open.1"
+
+// Till 1 resumes 1-1, which has 5 of the shop's 12 units of milk, and is killed after these lines.
+// Returns what its file holds.
+fn abandon_after(lines: [Text]) -> Text {
+  _ = till("1", "new, 5*10")
+  _ = till("2", "new, 7*10")
+  process = start_till("1")
+  expect ask(process, "resume 1-1").starts_with("ok")
+  for line in lines { _ = ask(process, line) }
+  stop(process)
+  read_file(abandoned) else panic("the till had it open")
+}
+
+test "an abandoned basket that has lost the line of a join or a split isn't recovered" {
+  with_shop(() => {
+    whole = abandon_after([each("join 2-1", "split 2*10")])
+
+    // One wrong byte is enough to make the last line look torn.
+    kept = "{whole[..whole.size - 1]}{each("*", "\0\n")}"
+    write_file(abandoned, kept)
+    expect baskets("recover 1-1") == refused(cut_short)
+    expect read_file(abandoned) == kept
   })
 }
 
