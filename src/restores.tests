@@ -1,7 +1,7 @@
 // Puts old copies of baskets' files back, as a restore from a backup would.
 import tasks
 import server/scenarios { CommandResult, read_file, remove_file, write_file }
-import ./mishaps { stop }
+import ./mishaps { shown_counts, stop }
 import ./shop { ask, baskets, refused, run_till, start_till, till, with_shop }
 
 with scenarios
@@ -175,6 +175,32 @@ test "an abandoned basket that has lost the line of a join or a split isn't reco
     write_file(abandoned, kept)
     expect baskets("recover 1-1") == refused(cut_short)
     expect read_file(abandoned) == kept
+  })
+}
+
+// None of these changes how much milk the shop's baskets have between them.
+table Move      | line: Str {
+  scan          | "30"
+  split         | "split 2*10"
+  join          | "join 2-1"
+  join_back     | "join 1-2"
+  refused_split | "split 13*10"
+}
+
+type Moves = List<Move> where it.size <= 4
+
+test "wherever an abandoned file is cut, recovery neither loses nor doubles goods" (moves: Moves) {
+  with_shop(() => {
+    whole = abandon_after(moves.map(move => Text(move.line)))
+    lines = whole.lines().map(line => "{line}\n")
+    kept = lines[..each(0..=lines.size)].join("")
+    write_file(abandoned, kept)
+
+    recovery = baskets("recover 1-1")
+    if kept != whole and recovery == refused(cut_short) { return }
+    expect recovery.exit_code == 0
+    shown = baskets("list").stdout.lines().map(line => baskets("show {line.cut(' ').0}").stdout)
+    expect shown.sum(bill => shown_counts(bill).get("10") else 0) == 12
   })
 }
 
