@@ -34,9 +34,9 @@
 - A basket that was being joined or split off when a till died can't be resumed until that till's
   basket has been recovered.
 - A basket whose file is damaged, other than by a torn last line, is refused and left untouched.
-  So is one that's shorter than when the basket was last parked. To accept it as it is, remove its
-  file in sizes/. Whole lines that a basket gained after it was last parked, and then lost from the
-  end of its file, go unnoticed: check the last change that `recover` prints.
+  So is one that's shorter than at the basket's last park, join or split. To accept it as it is,
+  remove its file in sizes/. Scans and voids that came after that, and were then lost from the end
+  of its file, go unnoticed: check the last change that `recover` prints.
 - An old copy of a basket's file that's put back, as from a backup, is refused and left untouched if
   the basket has finished. If the basket has two files in baskets/, both are refused until someone
   removes one. A restore goes unnoticed if it rolls back the whole folder, if the basket's

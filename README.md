@@ -57,7 +57,7 @@ split happens at one line in one journal, and recovery makes the other basket ag
 
 An old copy of a journal, or one that has lost its last lines, still has good checksums. So before a
 basket is used, it's compared with the rest of the folder ([src/traces.stet](src/traces.stet)):
-finished/, any second file, and the size that was noted in sizes/ when it was last parked.
+finished/, any second file, and the size that was noted in sizes/ at its last park, join or split.
 
 ## What's proved
 

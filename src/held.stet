@@ -158,11 +158,14 @@ pub fn Held.park(take self) {
     }
   }
 
-  claim never uses files except [Store.note_parked_size, io.rename_new]
+  claim never uses files except [Store.note_size, io.rename_new]
 
-  @store.note_parked_size(@entry.id, @journal.size)
+  @note_size()
   @move_to(:parked)
 }
+
+// From now on, a file that lacks any of the journal's lines so far is refused.
+pub fn Held.note_size(self) { @store.note_size(@entry.id, @journal.size) }
 
 // Files away a basket that has ended. It's a copy and a removal, since a rename between folders can
 // lose the file in a power cut on some disks. It fails if the basket has been filed before.
@@ -211,7 +214,7 @@ pub fn Held.discard(take self) {
     any io.remove(path, _) returned _ { path == @store.path_of(@entry) }
   }
 
-  @store.forget_parked_size(@entry.id)
+  @store.forget_size(@entry.id)
   io.remove(@store.path_of(@entry))
 }
 

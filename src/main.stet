@@ -15,7 +15,7 @@ import ./till
 claim never uses io.save except [
   price_file.install,
   Store.next_id,
-  Store.note_parked_size,
+  Store.note_size,
   Held.finish_filing,
 ]
 

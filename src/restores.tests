@@ -114,7 +114,7 @@ test "a receipt that's put back while a till has its basket isn't replaced" {
   })
 }
 
-const cut_short = "the file of 1-1 is shorter than when it was last parked"
+const cut_short = "the file of 1-1 is shorter than it once was"
 
 test "an old copy that's put over a parked basket is refused" {
   with_shop(() => {

@@ -3,7 +3,7 @@
 //     prices.csv        the price list
 //     baskets/          a journal for each basket, under a name that says who has it
 //     finished/         the journals of baskets that have ended
-//     sizes/3-17        the size of that basket's journal when it was last parked
+//     sizes/3-17        the size of that basket's journal at its last park, join or split
 //     tills/3.lock      locked while till 3 is running
 //     tills/3.serial    the serial number of till 3's latest basket
 import io
@@ -62,10 +62,10 @@ fn Store.size_path(self, id: BasketId) -> Path { "{@folder}/sizes/{id}" }
 
 // A journal only grows, so one that's shorter than this has lost lines, or is an old copy. Returns
 // none if the note is damaged.
-pub fn Store.parked_size(self, id: BasketId) -> Size? { read_number(@size_path(id)) }
+pub fn Store.noted_size(self, id: BasketId) -> Size? { read_number(@size_path(id)) }
 
 // That much of the journal has to be on the disk already.
-pub fn Store.note_parked_size(self, id: BasketId, size: Size) {
+pub fn Store.note_size(self, id: BasketId, size: Size) {
   io.save(@size_path(id), "{size}\n") catch io.Error { reason: :missing, .. } {
     io.make_folders("{@folder}/sizes")
     io.save(@size_path(id), "{size}\n")
@@ -73,7 +73,7 @@ pub fn Store.note_parked_size(self, id: BasketId, size: Size) {
 }
 
 // It does no harm if a power cut brings it back.
-pub fn Store.forget_parked_size(self, id: BasketId) { io.remove(@size_path(id), durable: false) }
+pub fn Store.forget_size(self, id: BasketId) { io.remove(@size_path(id), durable: false) }
 
 pub fn Store.path_of(self, entry: Entry) -> Path { "{@folder}/baskets/{entry.file_name()}" }
 

@@ -4,15 +4,11 @@ import ./names { Entry }
 import ./refusal { Refused }
 import ./store { Store }
 
-pub type Traces { entry: Entry, pub readonly finished: List<u8>?, parked_size: Size? }
+pub type Traces { entry: Entry, pub readonly finished: List<u8>?, noted_size: Size? }
 
 // Unless the basket is locked, read these before its file, which may move on meanwhile.
 pub fn Traces.read(store: Store, entry: Entry) -> Traces {
-  Traces {
-    entry,
-    finished: store.read_finished(entry.id),
-    parked_size: store.parked_size(entry.id),
-  }
+  Traces { entry, finished: store.read_finished(entry.id), noted_size: store.noted_size(entry.id) }
 }
 
 // A basket that's being filed away is in both folders for a moment, with the same contents. A
@@ -28,9 +24,9 @@ pub fn Traces.check(self, store: Store, contents: [u8]) {
     fail Refused { reason: "{ending}, and baskets/{@entry.file_name()} is an old copy" }
   }
 
-  least_size = @parked_size else fail Refused { reason: "sizes/{@entry.id} is damaged" }
+  least_size = @noted_size else fail Refused { reason: "sizes/{@entry.id} is damaged" }
   if contents.size < least_size {
-    fail Refused { reason: "the file of {@entry.id} is shorter than when it was last parked" }
+    fail Refused { reason: "the file of {@entry.id} is shorter than it once was" }
   }
 }
 

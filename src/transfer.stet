@@ -175,12 +175,16 @@ fn settle(decider: Held, take tied: Held) -> Outcome {
   claim if succeeds and keeps_items { Held.park returned _ }
   claim if succeeds and not keeps_items { Held.discard returned _ }
   claim never uses files except [
+    Held.note_size,
     Held.park,
     Held.commit,
     Held.file_away,
     Held.finish_filing,
     Held.discard,
   ]
+
+  // Once the tie is gone, a journal that lost its deciding line would lose or double the items.
+  decider.note_size()
 
   decided = outcome(decider.journal.basket, tied.entry)
   match decided {
