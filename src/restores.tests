@@ -1,12 +1,13 @@
 // Puts old copies of baskets' files back, as a restore from a backup would.
 import tasks
-import server/scenarios { CommandResult, read_file, remove_file, write_file }
+import server/scenarios { CommandResult, HostProcess, read_file, remove_file, write_file }
 import ./mishaps { shown_counts, stop }
 import ./shop { ask, baskets, refused, run_till, start_till, till, with_shop }
 
 with scenarios
 
 const parked = "shop/baskets/1-1.parked"
+const opened = "shop/baskets/1-1.open.1"
 
 // Parks basket 1-1, and returns a copy of its file.
 fn back_up() -> Text {
@@ -41,7 +42,7 @@ test "a closed basket that's put back as an open one isn't recovered" {
   with_shop(() => {
     backup = back_up()
     _ = till("1", "resume 1-1, close")
-    write_file("shop/baskets/1-1.open.1", backup)
+    write_file(opened, backup)
     expect baskets("recover 1-1")
       == refused("1-1 is already closed, and baskets/1-1.open.1 is an old copy")
     expect baskets("show 1-1") == receipt
@@ -86,10 +87,10 @@ test "a basket that's put back while a till has it isn't given to a second till"
 
 test "a basket with two files waits until one is removed" {
   with_shop(() => {
-    write_file("shop/baskets/1-1.open.1", back_up())
+    write_file(opened, back_up())
     expect baskets("recover 1-1")
       == refused("1-1 has two files, 1-1.open.1 and 1-1.parked; remove the old copy")
-    remove_file("shop/baskets/1-1.open.1")
+    remove_file(opened)
     _ = till("2", "resume 1-1, close 27,45")
   })
 }
@@ -152,8 +153,6 @@ test "an abandoned basket that has lost lines that it was parked with isn't reco
   })
 }
 
-const abandoned = "shop/baskets/1-1.open.1"
-
 // Till 1 resumes 1-1, which has 5 of the shop's 12 units of milk, and is killed after these lines.
 // Returns what its file holds.
 fn abandon_after(lines: [Text]) -> Text {
@@ -163,7 +162,7 @@ fn abandon_after(lines: [Text]) -> Text {
   expect ask(process, "resume 1-1").starts_with("ok")
   for line in lines { _ = ask(process, line) }
   stop(process)
-  read_file(abandoned) else panic("the till had it open")
+  read_file(opened) else panic("the till had it open")
 }
 
 test "an abandoned basket that has lost the line of a join or a split isn't recovered" {
@@ -172,9 +171,9 @@ test "an abandoned basket that has lost the line of a join or a split isn't reco
 
     // One wrong byte is enough to make the last line look torn.
     kept = "{whole[..whole.size - 1]}{each("*", "\0\n")}"
-    write_file(abandoned, kept)
+    write_file(opened, kept)
     expect baskets("recover 1-1") == refused(cut_short)
-    expect read_file(abandoned) == kept
+    expect read_file(opened) == kept
   })
 }
 
@@ -194,7 +193,7 @@ test "wherever an abandoned file is cut, recovery neither loses nor doubles good
     whole = abandon_after(moves.map(move => Text(move.line)))
     lines = whole.lines().map(line => "{line}\n")
     kept = lines[..each(0..=lines.size)].join("")
-    write_file(abandoned, kept)
+    write_file(opened, kept)
 
     recovery = baskets("recover 1-1")
     if kept != whole and recovery == refused(cut_short) { return }
@@ -271,5 +270,27 @@ test "a finished file that's moved back isn't resumed" {
     write_file(parked, read_file("shop/finished/1-1") else "")
     remove_file("shop/finished/1-1")
     expect run_till("2", "resume 1-1").stdout == "refused: 1-1 is finished\n"
+  })
+}
+
+// Till 1 has 1-1, and 2-1 is parked. Returns the till, and a copy of its file from before its last
+// scan.
+fn back_up_while_open() -> (HostProcess, Text) {
+  _ = till("2", "new, 7*10")
+  process = start_till("1")
+  for line in ["new", "5*10"] { expect ask(process, line).starts_with("ok") }
+  backup = read_file(opened) else panic("the till has it open")
+  expect ask(process, "20").starts_with("ok")
+  (process, backup)
+}
+
+test "a till doesn't confirm a sale into a file that an old copy has overwritten" {
+  with_shop(() => {
+    (process, backup) = back_up_while_open()
+    write_file(opened, backup)
+    process.type_text("close\n")
+    expect process.wait_for_exit(1s) == 3
+    expect not process.stdout().contains("TOTAL")
+    expect read_file("shop/finished/1-1") is none
   })
 }
