@@ -294,3 +294,32 @@ test "a till doesn't confirm a sale into a file that an old copy has overwritten
     expect read_file("shop/finished/1-1") is none
   })
 }
+
+type Meddling = overwrite | replace | replace_with_same
+
+test "whatever is asked of a till whose file has been restored, no confirmed scan is lost quietly" {
+  with_shop(() => {
+    (process, backup) = back_up_while_open()
+    meddling = each(Meddling.all)
+    restored = if meddling is :replace_with_same { read_file(opened) else "" } else { backup }
+    if meddling is not :overwrite { remove_file(opened) }
+    write_file(opened, restored)
+
+    confirmed = process.stdout()
+    process.type_text(
+      each("30\n", "void 10\n", "park\n", "join 2-1\n", "split 10\n", "close\n", "")
+    )
+    process.close_input()
+    expect process.wait_for_exit(1s) == 3 and process.stdout() == confirmed
+    expect read_file(opened) == restored
+
+    recovery = baskets("recover 1-1")
+    if meddling is :replace_with_same {
+      expect recovery.stdout.starts_with("recovered and parked 1-1: 2 products, R$ 56,35\n")
+    } else {
+      expect recovery == refused(cut_short)
+    }
+
+    _ = till("2", "resume 2-1, close 38,43")
+  })
+}
