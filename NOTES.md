@@ -39,8 +39,11 @@
   of its file, go unnoticed: check the last change that `recover` prints.
 - An old copy of a basket's file that's put back, as from a backup, is refused and left untouched if
   the basket has finished. If the basket has two files in baskets/, both are refused until someone
-  removes one. A restore goes unnoticed if it rolls back the whole folder, if the basket's
-  file in finished/ has been deleted, or if it overwrites the file that a running till has open.
+  removes one. A restore goes unnoticed if it rolls back the whole folder, or if the basket's file
+  in finished/ has been deleted.
+- A till whose open file is overwritten, replaced or removed stops at its next request, as at a disk
+  error, and an older copy is then refused. Until that request, a supervisor can recover a copy that
+  has replaced the file, since the till's lock isn't on it.
 - A till that finds its basket already in finished/ when it closes stops, as at a disk error.
 - A join or a split is refused if the basket in hand has already taken in, or split off, that id.
 - A code that isn't on the price list can't be scanned. If a product leaves the list while it's in a

@@ -117,6 +117,20 @@ fn write_locked(draft: Path, contents: [u8]) -> io.File {
   file
 }
 
+// Fails if the basket's name no longer leads to the file as this process left it. A lock doesn't
+// stop a person from restoring a backup over it.
+pub fn Held.check_is_in_place(self) {
+  path = @store.path_of(@entry)
+  if io.stat(path) is some(named)
+      and named.is_same_file(@file.stat())
+      and named.size == @journal.size {
+    return
+  }
+
+  @note_size()  // Otherwise recovery would take an old copy for the latest.
+  fail io.error(path, :changed)
+}
+
 pub fn Held.items(self) -> read Items { @journal.basket.items }
 
 // Once this returns, the event survives a kill or a power cut, and may be confirmed. After an

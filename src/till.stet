@@ -59,7 +59,7 @@ fn Till.serve(edit self, signals: sockets.SignalQueue) -> Bool {
 }
 
 fn Till.leave(edit self) {
-  if @held is not none { say(@park()) }
+  if @held is not none { say(@answer(:park)) }
 }
 
 type Input = line(List<u8>) | ended | failed(io.Error)
@@ -84,6 +84,7 @@ fn Till.answer(edit self, asked: Request) -> Text {
     any Till.close(_, _) returned reply { reply == result }
   }
 
+  if @held is some(basket) { basket.check_is_in_place() }
   match asked {
     :new => @start_basket()
     :scan(code, quantity) => @scan(code, quantity)
