@@ -1,8 +1,9 @@
 // Recovers baskets as root with a private umask, as `sudo baskets recover` may.
 import file_details
+import io
 import server/scenarios { main_host }
-import ./mishaps { stop }
-import ./shop { ask, baskets, start_till, with_shop }
+import ./mishaps { distinct_kill_points, kill_before, most_file_operations, recover_all, stop }
+import ./shop { ask, baskets, start_till, till, with_shop }
 
 with scenarios
 
@@ -35,5 +36,34 @@ test "a till may still write to a basket that root has recovered" {
     run_as(supervisor)
     expect baskets("recover 1-1").exit_code == 0
     expect access_to("shop/baskets/1-1.parked") == tills
+  })
+}
+
+// Kills a till at that point of a request. Only a join has anything parked before it.
+fn kill_during(line: Str, operation: Int) -> Bool {
+  run_as(tills)
+  if line.starts_with("join") { _ = till("2", "new, 10") }
+  process = start_till("1")
+  for earlier in ["new", "2*30"] { expect ask(process, earlier).starts_with("ok") }
+  kill_before(operation, process, line)
+}
+
+test "whatever root recovers, it leaves nothing in the folder that the tills can't use" {
+  line = each("park", "join 2-1", "split 30", "close")
+  points = distinct_kill_points("{line} for root", point => kill_during(line, point))
+  operation = each(points + [most_file_operations])
+  with_shop(() => {
+    _ = kill_during(line, operation)
+    run_as(supervisor)
+    recover_all()
+
+    for folder in main_host().run_function(() => io.list_names("shop")) {
+      if folder == "prices.csv" { continue }
+      expect access_to("shop/{folder}") == Access { ..tills, mode: 0o775 }
+      for name in main_host().run_function(() => io.list_names("shop/{folder}")) {
+        // The hidden files are saves that the kill cut off.
+        if not name.starts_with(".") { expect access_to("shop/{folder}/{name}") == tills }
+      }
+    }
   })
 }
