@@ -46,7 +46,8 @@ anything was refused, 2 for a wrong command line, and 3 if a file or the output 
 
 The price list has a row for each product from 1 unit, and one for each quantity at which its price
 drops, as in [example/prices.csv](example/prices.csv). Tills that run as different users need a
-common group, and umask 002. Only local disks have been tested, and not NFS or SMB.
+common group, and umask 002. A supervisor has to be in that group, or be root, and may have any
+umask. Only local disks have been tested, and not NFS or SMB.
 
 ## How it works
 

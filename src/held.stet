@@ -1,6 +1,7 @@
 // A basket that this process owns. Owning one is holding the flock on its file, which the kernel
 // releases when the process dies. Only the owner adds to a basket's file, renames it or replaces
 // it.
+import file_details
 import io
 import ./basket { Event }
 import ./items { Code, Items }
@@ -18,6 +19,7 @@ pub unique type Held {
   pub readonly entry: Entry,
   pub readonly journal: Journal,
   file: io.File,
+  is_taken_over: Bool = false,
 }
 
 // Makes an empty basket, with one of the till's ids.
@@ -26,7 +28,7 @@ pub fn Held.create(store: Store, till: TillName, place: Place) -> Held {
 
   entry = Entry { id: store.next_id(till), place }
   draft = store.draft_path(Str(till))
-  file = write_locked(draft, [])
+  file = write_locked(draft, [], replacing: none)
   io.rename_new(draft, store.path_of(entry))
   Held { store, entry, journal: Journal.new(), file }
 }
@@ -53,10 +55,10 @@ pub fn Held.take_over(store: Store, entry: Entry) -> Held {
   // After a failed sync, a line can be read that will never reach the disk. Only a new copy makes
   // it safe to act on.
   draft = store.draft_path(Str(entry.id))
-  file = write_locked(draft, contents[..replayed.size])
+  file = write_locked(draft, contents[..replayed.size], replacing: path)
   io.rename(draft, path)
   abandoned.close()  // Its lock had to last until the copy had its name.
-  Held { store, entry, journal: replayed, file }
+  Held { store, entry, journal: replayed, file, is_taken_over: true }
 }
 
 pub fn Held.lock_parked(store: Store, id: BasketId) -> Held {
@@ -108,9 +110,9 @@ fn lock_named(path: Path) -> io.File? {
 }
 
 // A file is locked before it gets a basket's name, or a supervisor could take it for abandoned.
-fn write_locked(draft: Path, contents: [u8]) -> io.File {
+fn write_locked(draft: Path, contents: [u8], replacing: Path?) -> io.File {
   io.remove(draft, durable: false)
-  file = io.create_new(draft, replacing: none)
+  file = io.create_new(draft, replacing)
   file.lock(wait: 0s)
   file.add(contents)
   file.sync()
@@ -172,14 +174,28 @@ pub fn Held.park(take self) {
     }
   }
 
-  claim never uses files except [Store.note_size, io.rename_new]
+  claim never uses files except [Held.note_size, io.rename_new]
 
   @note_size()
   @move_to(:parked)
 }
 
 // From now on, a file that lacks any of the journal's lines so far is refused.
-pub fn Held.note_size(self) { @store.note_size(@entry.id, @journal.size) }
+pub fn Held.note_size(self) {
+  @store.note_size(@entry.id, @journal.size)
+  @share_with_tills(@store.size_path(@entry.id))
+}
+
+// A supervisor may be root, or have another umask. So a file that recovery has saved for a basket
+// gets the owner, the group and the mode of the basket's own.
+fn Held.share_with_tills(self, path: Path) {
+  if not @is_taken_over { return }
+  saved = io.open_to_write(path, create: false)
+
+  // It's false for a supervisor outside the tills' group, which is no reason to stop halfway.
+  _ = file_details.copy_permissions(@file, saved)
+  saved.sync()
+}
 
 // Files away a basket that has ended. It's a copy and a removal, since a rename between folders can
 // lose the file in a power cut on some disks. It fails if the basket has been filed before.
@@ -193,9 +209,10 @@ pub fn Held.file_away(take self) {
     }
   }
 
-  claim never uses files except [files.read, io.save_new, Held.discard]
+  claim never uses files except [files.read, io.save_new, Held.share_with_tills, Held.discard]
 
   io.save_new(@store.finished_path(@entry.id), @file.read_all())
+  @share_with_tills(@store.finished_path(@entry.id))
   @discard()
 }
 
@@ -210,7 +227,13 @@ pub fn Held.finish_filing(take self) {
     last io.read(from, _) returned filed and from == path and filed == saved
   }
 
-  claim never uses files except [files.read, io.save, io.save_new, Held.discard]
+  claim never uses files except [
+    files.read,
+    io.save,
+    io.save_new,
+    Held.share_with_tills,
+    Held.discard,
+  ]
 
   path = @store.finished_path(@entry.id)
   contents = @file.read_all()
@@ -220,6 +243,7 @@ pub fn Held.finish_filing(take self) {
     io.save_new(path, contents)
   }
 
+  @share_with_tills(path)
   @discard()
 }
 

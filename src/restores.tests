@@ -1,6 +1,9 @@
 // Puts old copies of baskets' files back, as a restore from a backup would.
+import io
 import tasks
-import server/scenarios { CommandResult, HostProcess, read_file, remove_file, write_file }
+import server/scenarios {
+  CommandResult, HostProcess, main_host, read_file, remove_file, write_file,
+}
 import ./mishaps { shown_counts, stop }
 import ./shop { ask, baskets, refused, run_till, start_till, till, with_shop }
 
@@ -211,6 +214,15 @@ test "a basket with no size on record is taken as it is" {
     remove_file("shop/sizes/1-1")
     _ = till("2", "resume 1-1, park, resume 1-1, close 27,45")
     expect read_file("shop/sizes/1-1") is none
+  })
+}
+
+test "a store from before there were sizes can be recovered" {
+  with_shop(() => {
+    _ = abandon_after([])
+    main_host().run_function(() => io.remove_tree("shop/sizes"))
+    expect baskets("recover 1-1").exit_code == 0
+    _ = till("2", "resume 1-1, close 27,45")
   })
 }
 

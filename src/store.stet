@@ -25,7 +25,7 @@ pub fn Store.open(folder: Path) -> Store {
 
 // Returns a file that reserves the till's name until it's closed, or the process ends.
 pub fn Store.sign_in(self, till: TillName) -> io.File {
-  for name in ["baskets", "finished", "tills"] { io.make_folders("{@folder}/{name}") }
+  for name in ["baskets", "finished", "sizes", "tills"] { io.make_folders("{@folder}/{name}") }
   file = io.open_to_write("{@folder}/tills/{till}.lock", durable: false)
   file.lock(wait: 0s) catch io.Error { reason: :busy, .. } {
     fail Refused { reason: "till {till} is already running" }
@@ -58,13 +58,14 @@ fn read_number(path: Path) -> Size? {
   Size.of(try saved.trim().to_int())
 }
 
-fn Store.size_path(self, id: BasketId) -> Path { "{@folder}/sizes/{id}" }
+pub fn Store.size_path(self, id: BasketId) -> Path { "{@folder}/sizes/{id}" }
 
 // A journal only grows, so one that's shorter than this has lost lines, or is an old copy. Returns
 // none if the note is damaged.
 pub fn Store.noted_size(self, id: BasketId) -> Size? { read_number(@size_path(id)) }
 
-// That much of the journal has to be on the disk already.
+// That much of the journal has to be on the disk already. A store that an older version set up has
+// no sizes/ until a till signs in.
 pub fn Store.note_size(self, id: BasketId, size: Size) {
   io.save(@size_path(id), "{size}\n") catch io.Error { reason: :missing, .. } {
     io.make_folders("{@folder}/sizes")
