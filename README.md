@@ -69,9 +69,10 @@ disk holds after a crash, or what another process does meanwhile.
   and the total is the exact sum. Under one price list, two baskets with the same goods have the
   same total, and a joined basket's total is never more than the two totals. Parsing the list is
   only tested.
-- **Scans.** A scan or a void changes just its own product's count, by just its quantity, and
-  doesn't succeed until its line has been written and synced. That the line reads back as the same
-  event is only tested.
+- **Scans.** A scan or a void changes just its own product's count, by just the quantity that was
+  asked for, and doesn't succeed until its line has been written and synced. A basket that's
+  resumed, joined or recovered is the replay of all that was read from its file, and recovery's new
+  copy has every line of that replay. That a line replays as the same event is only tested.
 - **Joins and splits.** The basket in hand gains exactly what was read from the parked one, or loses
   exactly what has already been saved for the new one. When the other basket is settled, by the till
   or by recovery, it's parked with its items exactly when the journal of the basket in hand says
@@ -86,8 +87,11 @@ disk holds after a crash, or what another process does meanwhile.
   basket isn't resumed or joined if its file was found in finished/, and `close` succeeds only by
   creating that file where there was none. Recovery replaces one only with the bytes that it has
   just read from it. This stops holding if someone deletes that file and puts an old copy back.
-- **Locks.** A basket's file is locked before it's claimed or recovered, and a new one before it
-  gets its name. That this keeps other processes out is only tested.
+- **Locks.** A basket's file is locked before it's claimed or recovered, and is then seen to have
+  the basket's name still. A new one is locked before it gets its name. That this keeps other
+  processes out is only tested.
+- **Stopping.** However its input ends, a till doesn't stop with a basket in hand unless a file or
+  its output has failed. That it parks the basket is only tested.
 
 ## What's checked at run time
 

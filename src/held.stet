@@ -34,6 +34,14 @@ pub fn Held.create(store: Store, till: TillName, place: Place) -> Held {
 }
 
 pub fn Held.resume(store: Store, id: BasketId, till: TillName) -> Held {
+  // It's the basket that passed the checks, as it was read.
+  claim before Held.move_to(_, _) { Held.lock_parked returned _ }
+  claim if succeeds {
+    any Held.lock_parked(_, locked) returned parked {
+      locked == id and identical(result.journal, parked.journal)
+    }
+  }
+
   var held = Held.lock_parked(store, id)
   held.move_to(:open(till))
   held
@@ -44,6 +52,21 @@ pub fn Held.take_over(store: Store, entry: Entry) -> Held {
   claim if succeeds { result.entry == entry }
   claim before io.rename(_, _, _) {
     is_locked_at(store.path_of(entry)) and write_locked returned _ and io.File.close never called
+  }
+
+  // The basket is all that the file adds up to, and its new copy has every line of that.
+  claim if succeeds {
+    any io.File.read_all(_, _) returned contents {
+      any journal.replay(input) returned replayed {
+        input == contents and identical(result.journal, replayed)
+      }
+    }
+  }
+
+  claim before write_locked(_, copied, _) {
+    any journal.replay(input) returned replayed {
+      replayed.size <= input.size and copied == input[..replayed.size]
+    }
   }
 
   path = store.path_of(entry)
@@ -63,6 +86,15 @@ pub fn Held.take_over(store: Store, entry: Entry) -> Held {
 
 pub fn Held.lock_parked(store: Store, id: BasketId) -> Held {
   claim if succeeds { is_locked_at(store.path_of(result.entry)) }
+
+  // The basket is all that the file adds up to.
+  claim if succeeds {
+    any io.File.read_all(_, _) returned contents {
+      any journal.replay_whole(input) returned replayed {
+        input == contents and identical(result.journal, replayed)
+      }
+    }
+  }
 
   // No till is given a basket that the store has finished.
   claim if succeeds {
@@ -98,6 +130,13 @@ fn lock_named(path: Path) -> io.File? {
   claim before io.File.lock(_, _, is_shared) { not is_shared }
   claim before io.stat(_) { io.File.lock returned _ }
 
+  // A lock on a file that has lost this name would keep nobody out.
+  claim if succeeds and result is not none {
+    any io.stat(asked) returned some(named) {
+      any io.File.stat(_) returned opened { asked == path and named.is_same_file(opened) }
+    }
+  }
+
   file = io.open_to_write(path, create: false) catch io.Error { reason: :missing, .. } {
     return none
   }
@@ -111,6 +150,13 @@ fn lock_named(path: Path) -> io.File? {
 
 // A file is locked before it gets a basket's name, or a supervisor could take it for abandoned.
 fn write_locked(draft: Path, contents: [u8], replacing: Path?) -> io.File {
+  claim before io.File.lock(_, _, is_shared) { not is_shared }
+  claim before io.File.sync(_) {
+    any io.File.add(_, added) returned _ { added == contents }
+  }
+
+  claim if succeeds { io.File.lock returned _ and io.File.sync returned _ }
+
   io.remove(draft, durable: false)
   file = io.create_new(draft, replacing)
   file.lock(wait: 0s)

@@ -22,6 +22,15 @@ pub fn recover(store: Store, id: BasketId) -> Text {
     }
   }
 
+  // It has no other way to remove a basket, or to replace a receipt.
+  claim never uses files except [
+    files.read,
+    Held.take_over,
+    transfer.settle_interrupted,
+    Held.finish_filing,
+    Held.park,
+  ]
+
   entry = store.find(id) else fail store.explain_absence(id)
   if entry.place is :parked {
     fail Refused { reason: "{id} is parked, so any till can resume it" }

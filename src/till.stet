@@ -32,8 +32,8 @@ pub fn run(store: Store, name: TillName) -> Bool {
 }
 
 fn Till.serve(edit self, signals: sockets.SignalQueue) -> Bool {
-  // It leaves a basket behind only if a command, a reply or the parking itself has failed.
-  claim @held is none or Till.answer failed io.Error(_) or say failed _ or Till.park failed _
+  // It leaves a basket behind only if a request, such as the last park, or a reply has failed.
+  claim @held is none or Till.answer failed io.Error(_) or say failed _
 
   var input = io.stdin(), all_accepted = true
   loop {
@@ -84,6 +84,13 @@ fn Till.answer(edit self, asked: Request) -> Text {
     any Till.close(_, _) returned reply { reply == result }
   }
 
+  // What's scanned or voided is what was typed, and it's done once.
+  claim before Till.scan(_, code, quantity) { asked == :scan(code, quantity) }
+  claim before Till.void(_, code, quantity) { asked == :void(code, quantity) }
+  claim if succeeds and asked is :scan(_, _) { Till.scan returned _ }
+  claim if succeeds and asked is :void(_, _) { Till.void returned _ }
+  claim Till.scan.calls.size <= 1 and Till.void.calls.size <= 1
+
   if @held is some(basket) { basket.check_is_in_place() }
   match asked {
     :new => @start_basket()
@@ -116,6 +123,13 @@ fn Till.start_basket(edit self) -> Text {
 }
 
 fn Till.resume(edit self, id: BasketId) -> Text {
+  claim if succeeds {
+    @held is some(in_hand)
+      and any Held.resume(_, resumed, _) returned basket {
+        resumed == id and identical(in_hand.journal, basket.journal)
+      }
+  }
+
   @check_is_free()
   @held = Held.resume(@store, id, @name)
   "ok resumed {id}: {@prices.summarize(@in_hand().items())}"
