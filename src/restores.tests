@@ -4,7 +4,7 @@ import tasks
 import server/scenarios {
   CommandResult, HostProcess, main_host, read_file, remove_file, write_file,
 }
-import ./mishaps { shown_counts, stop }
+import ./mishaps { kill_before, most_file_operations, shown_counts, stop }
 import ./shop { ask, baskets, refused, run_till, start_till, till, with_shop }
 
 with scenarios
@@ -203,6 +203,22 @@ test "wherever an abandoned file is cut, recovery neither loses nor doubles good
     expect recovery.exit_code == 0
     shown = baskets("list").stdout.lines().map(line => baskets("show {line.cut(' ').0}").stdout)
     expect shown.sum(bill => shown_counts(bill).get("10") else 0) == 12
+  })
+}
+
+test "wherever a split is interrupted, goods aren't lost with the new basket's line" {
+  operation = each(1..=most_file_operations)
+  with_shop(() => {
+    process = start_till("1")
+    for line in ["new", "5*10"] { expect ask(process, line).starts_with("ok") }
+    _ = kill_before(operation, process, "split 2*10")
+    tied = "shop/baskets/1-2.splitting.1-1"
+    if read_file(tied) is none { return }
+    write_file(tied, "")
+
+    recovery = baskets("recover 1-1")
+    expect recovery == refused(cut_short.replace("1-1", "1-2"))
+      or recovery.stdout.contains("recovered and parked 1-1: 1 product, R$ 27,45\n")
   })
 }
 
