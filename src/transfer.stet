@@ -129,6 +129,7 @@ pub fn split(store: Store, till: TillName, edit source: Held, part: Items) -> Ba
   }
 
   target.commit(:split_from(source.entry.id, part))
+  target.note_size()  // Its line is about to be the only place where these items are counted.
   decide(edit source, :gave_up(id, part), target)
   id
 }
