@@ -22,8 +22,6 @@ pub fn Items.of(code: Code, quantity: Quantity) -> Items {
 
 pub fn Items.count(self, code: Code) -> Int { @counts.get(code) else 0 }
 
-pub fn Items.is_empty(self) -> Bool { @counts.is_empty() }
-
 // Returns a product whose count would overflow if `more` were added.
 pub fn Items.find_overflow(self, more: Items) -> Code? {
   claim match result {
