@@ -13,7 +13,20 @@
 - **Who is a supervisor?** Anyone who may write to the shared folder. There's no sign-in.
 - **Are there goods sold by weight?** None: quantities are whole units, so nothing is ever rounded.
 - **What should happen to a basket's file that's restored from a backup, or cut short?** It's
-  refused, and never removed or repaired, so a person has to choose which copy is right.
+  refused, and never removed or repaired, so a person has to choose which copy is right. A repair
+  command could let a supervisor do that without touching the folder.
+- **Must "closed only once" outlast a restore?** It doesn't if the whole folder is rolled back, or
+  if a receipt is deleted from finished/ and an old copy of its basket is put back: that basket can
+  be closed again. Stopping it takes a list of closed ids that's kept for good, outside the folder.
+- **Must a scan outlast damage to the end of a dead till's file?** Scans and voids since the last
+  park, join or split can be lost that way unnoticed. Noting the size at each scan would show it, at
+  three syncs for a scan in place of one.
+- **May recovery drop a last line that's garbage?** It drops one that's cut off or has zeros, as a
+  power cut leaves on the usual Linux disks. Any other is refused as damage, since it may be a
+  confirmed scan. On a disk that leaves garbage in a torn write, a person then has to remove it.
+- **Will backups be restored while tills run?** If a restore puts a new file in place of an open
+  one, the till's lock isn't on it. Until that till's next request, the basket looks abandoned, and
+  the old copy can be recovered and sold. Stopping the tills first avoids that.
 
 ## Rules that must always hold
 1. Every scanned item is in exactly one basket, even after a crash in the middle of a join or a
@@ -35,15 +48,12 @@
   basket has been recovered.
 - A basket whose file is damaged, other than by a torn last line, is refused and left untouched.
   So is one that's shorter than at the basket's last park, join or split. To accept it as it is,
-  remove its file in sizes/. Scans and voids that came after that, and were then lost from the end
-  of its file, go unnoticed: check the last change that `recover` prints.
+  remove its file in sizes/.
 - An old copy of a basket's file that's put back, as from a backup, is refused and left untouched if
   the basket has finished. If the basket has two files in baskets/, both are refused until someone
-  removes one. A restore goes unnoticed if it rolls back the whole folder, or if the basket's file
-  in finished/ has been deleted.
+  removes one.
 - A till whose open file is overwritten, replaced or removed stops at its next request, as at a disk
-  error, and an older copy is then refused. Until that request, a supervisor can recover a copy that
-  has replaced the file, since the till's lock isn't on it.
+  error, and an older copy is then refused.
 - A till that finds its basket already in finished/ when it closes stops, as at a disk error.
 - A join or a split is refused if the basket in hand has already taken in, or split off, that id.
 - A code that isn't on the price list can't be scanned. If a product leaves the list while it's in a
@@ -52,4 +62,5 @@
   in quantity and drop in price. Amounts are typed with no thousands separator.
 - A count or a total in centavos that wouldn't fit in 63 bits is refused.
 - An empty basket can be closed, for R$ 0,00. That's how to get rid of one.
-- Ids are never reused, but may be skipped. Finished baskets are kept until someone deletes them.
+- Ids may be skipped. One is reused only if its files and its till's serial number have all been
+  deleted. Finished baskets are kept until someone deletes them.

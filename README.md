@@ -96,8 +96,9 @@ disk holds after a crash, or what another process does meanwhile.
 ## What's checked at run time
 
 Whenever a journal is read, its checksums are checked, and that it isn't an old copy or cut short,
-within the limits in [NOTES.md](NOTES.md). It's also checked that only a basket that has ended is
-filed away.
+within the limits in [NOTES.md](NOTES.md). Before each request, a till checks that its basket's name
+still leads to its own file, at the size that it left. It's also checked that only a basket that has
+ended is filed away.
 
 ## What's only tested
 
@@ -109,5 +110,7 @@ filed away.
 - **One till has a basket, and one closes it.** Tills and supervisors race in simulation, a claim is
   stalled before each of its file operations, and `test/run.sh` uses the kernel's own locks.
 - **Damaged files and old copies are refused,** apart from the case that's proved above.
+- **What a supervisor recovers stays the tills' to use.** Owners and modes are compared on a
+  simulated disk, and no test runs as a second real user.
 - Reading commands, saying `ok` only after the other commands have saved, `list` and `show`. Whole
   sales are compared with a model of the shelf prices.
