@@ -1,46 +1,56 @@
 # Notes
 
 ## Open questions about the spec
-- **How does a price drop at a case quantity?** Here it works as on the shelf label of a Brazilian
-  wholesaler: once a basket has that many units of a product, *all* of them get the lower price. So
-  12 units can cost less than 11. The other reading gives the lower price to whole cases only.
-- **Which prices apply if the list changes during a sale?** Those in force when the basket is
-  totaled or closed, for all of its items. Prices taken at each scan would make the total depend on
-  which cart was scanned first.
-- **What if a till dies after it has saved a scan, but before it has shown `ok`?** Recovery keeps
-  that scan, since nothing on disk can tell it from a confirmed one. It prints the last change that
-  it kept, so that the operator knows where to go on.
-- **Who is a supervisor?** Anyone who may write to the shared folder. There's no sign-in.
-- **Are there goods sold by weight?** None: quantities are whole units, so nothing is ever rounded.
-- **What should happen to a basket's file that's restored from a backup, or cut short?** It's
-  refused, and never removed or repaired, so a person has to choose which copy is right. A repair
-  command could let a supervisor do that without touching the folder.
-- **Must "closed only once" outlast a restore?** It doesn't if the whole folder is rolled back, or
-  if a receipt is deleted from finished/ and an old copy of its basket is put back: that basket can
-  be closed again. Stopping it takes a list of closed ids that's kept for good, outside the folder.
-- **Must a scan outlast damage to the end of a dead till's file?** Scans and voids since the last
-  park, join or split can be lost that way unnoticed. Noting the size at each scan would show it, at
-  three syncs for a scan in place of one.
-- **May recovery drop a last line that's garbage?** It drops one that's cut off or has zeros, as a
-  power cut leaves on the usual Linux disks. Any other is refused as damage, since it may be a
-  confirmed scan. On a disk that leaves garbage in a torn write, a person then has to remove it.
-- **Will backups be restored while tills run?** If a restore puts a new file in place of an open
-  one, the till's lock isn't on it. Until that till's next request, the basket looks abandoned, and
-  the old copy can be recovered and sold. Stopping the tills first avoids that.
+None. The owner has settled the earlier ones, and their answers are among the rules and limits below.
 
 ## Rules that must always hold
 1. Every scanned item is in exactly one basket, even after a crash in the middle of a join or a
-   split. It leaves only when an operator voids it.
+   split. It leaves only when an operator voids it, or unpacks a case into its units.
 2. A basket is closed only once, and its receipt never changes afterward.
-3. The same goods cost the same, to the centavo, however they were divided among tills.
-4. Joining baskets never makes the shopkeeper pay more.
+3. The same goods cost the same, to the centavo, however they were divided among tills, with cases
+   and mixes too.
+4. Joining baskets never makes the shopkeeper pay more, with cases and mixes too.
 5. A scan that the till confirmed is never lost, even if the till is killed or the power fails.
 6. Only one till has a basket at a time, and nobody can take it from a till that's alive.
+7. A sealed case costs exactly what its units would cost loose, so unpacking never changes a total.
+8. After a crash, an unpacking has happened wholly or not at all, and one that was confirmed is
+   never lost.
 
 ## Other rules
+### Prices, cases and mixes
+- A product's count is all the basket's units of it and of the rest of its mix, loose or in cases.
+  That count picks the price from the product's own rows, and *all* its units get it. So 12 units
+  can cost less than 11. A case of N costs N times that price.
+- Prices, mixes and what a case holds come from the list that's in force when the basket is totaled
+  or closed, for all of its items. Units that were unpacked stay as they are under a later list.
+- Quantities are whole units. Nothing is sold by weight, so nothing is ever rounded.
+- A case is scanned, voided, split and joined whole, under its own code, and counts as a product
+  wherever products are counted. `void` and `split` never reach inside one. Its line on a bill is
+  marked `case price` when its units are below their price from 1.
+- A scan's reply has the count of the scanned code, and what one of it now costs in this basket.
+- `unpack` is refused for the first of these: there's no basket, the code isn't on the list, it
+  isn't a sealed case, the basket has too few of it, or there would be too many units to count.
+- A code that isn't on the price list can't be scanned. If a product leaves the list while it's in a
+  basket, that basket has no total and can't be closed until the product is voided or listed again.
+  Meanwhile it counts toward nothing, and doesn't stop other scans.
+- A price list is refused whole if a product has no row from 1 unit, or if its later rows don't rise
+  in quantity and drop in price. Amounts are typed with no thousands separator.
+- It's also refused, naming a line, unless each case has just one row, with a name, with `N*CODE` in
+  `holds`, and with no `from`, `price` or `mix`. N is from 2 up, and CODE is a product anywhere on
+  the list, and not a case.
+- A product's mix is the text in its first row, and its later rows have to leave that empty or
+  repeat it. Capitals matter, and surrounding spaces don't. Empty means no mix.
+- A count or an amount in centavos that wouldn't fit in 63 bits is refused. So a scan is refused if
+  its product's count, with cases and mix, or the price of one case wouldn't fit. If a join or a new
+  list makes one of those too large, the basket has no total until some is voided or split off.
+
+### Tills and baskets
 - A till has one basket at a time, and a scan with none is refused. Only one process can run under a
   till's name, which is up to 64 ASCII letters and digits. Codes are digits, and leading zeros
   count.
+- A supervisor is anyone who may write to the shared folder. There's no sign-in.
+- If a till dies after it has saved a change, but before it has shown `ok`, recovery keeps that
+  change. It prints the last one that it kept, so that the operator knows where to go on.
 - A till that's suspended or hung still owns its basket. Kill it before you recover.
 - A till stops at a disk error, or when it can't print a reply, and leaves its basket for recovery.
   When it restarts, it names that basket, but doesn't take it back by itself.
@@ -56,11 +66,19 @@
   error, and an older copy is then refused.
 - A till that finds its basket already in finished/ when it closes stops, as at a disk error.
 - A join or a split is refused if the basket in hand has already taken in, or split off, that id.
-- A code that isn't on the price list can't be scanned. If a product leaves the list while it's in a
-  basket, that basket has no total and can't be closed until the product is voided or listed again.
-- A price list is refused whole if a product has no row from 1 unit, or if its later rows don't rise
-  in quantity and drop in price. Amounts are typed with no thousands separator.
-- A count or a total in centavos that wouldn't fit in 63 bits is refused.
 - An empty basket can be closed, for R$ 0,00. That's how to get rid of one.
 - Ids may be skipped. One is reused only if its files and its till's serial number have all been
   deleted. Finished baskets are kept until someone deletes them.
+
+### Limits
+- There's no repair command. A basket's file that's restored from a backup, or cut short, is refused
+  and never removed or repaired, so a person has to choose which copy is right.
+- There's no list of closed baskets outside the folder. A basket can be closed again if the whole
+  folder is rolled back, or if its receipt is deleted from finished/ and an old copy is put back.
+- If the end of a dead till's file is damaged, scans, voids and unpackings since the last park, join
+  or split can be lost unnoticed.
+- Recovery drops a last line that's cut off or has zeros, as a power cut leaves on the usual Linux
+  disks. Any other garbage is refused as damage, and a person has to remove it.
+- Stop the tills before you restore a backup. If a restore puts a new file in place of an open one,
+  the basket looks abandoned until its till's next request, and the old copy can be recovered and
+  sold.
