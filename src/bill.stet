@@ -4,7 +4,7 @@ import json { Json }
 import unicode
 import ./items { Code, Items, Quantity }
 import ./money
-import ./prices { Price, PriceList }
+import ./prices { Pool, Price, PriceList }
 
 pub data Line {
   code: Code,
@@ -17,36 +17,81 @@ pub data Line {
 
 pub data Bill is Json { lines: List<Line>, total: Price }
 
-pub type Problem = no_price(Code) | too_large(Code)
+pub type Problem = no_price(Code) | too_large(Code) | too_many(Code)
 
 pub fn Problem.message(self) -> Text {
   match self {
     :no_price(code) => "{code} isn't on the price list"
     :too_large(code) => "there are too many of {code} to add up"
+    :too_many(code) => "that's too many of {code} to count"
   }
 }
 
-// What that many units cost, in centavos.
-pub spec fn cost(list: PriceList, code: Code, quantity: Int) -> Int {
+// How many units one of `code` adds to a pool's count.
+pub spec fn units_toward(list: PriceList, pool: Pool, code: Code) -> Int {
   product = list.products.get(code) else return 0
-  quantity * product.unit_price(quantity).units
+  is_member = match pool {
+    :mix(mix) => product.mix == mix
+    :alone(only) => product.mix is none and code == only
+  }
+
+  if is_member { 1 } else { 0 }
+}
+
+pub spec fn pool_count(list: PriceList, items: Items, pool: Pool) -> Int {
+  items.counts.entry_list().sum(entry => entry.value * units_toward(list, pool, entry.key))
+}
+
+// The count that picks the price of `code` in a basket.
+pub spec fn deciding_count(list: PriceList, items: Items, code: Code) -> Int {
+  product = list.products.get(code) else return 0
+  pool_count(list, items, if product.mix is some(mix) { :mix(mix) } else { :alone(code) })
+}
+
+// What one of `code` costs at that count, in centavos.
+pub spec fn cost_at(list: PriceList, code: Code, count: Int) -> Int {
+  product = list.products.get(code) else return 0
+
+  // No row is from more than an Int holds.
+  product.unit_price(min(max(count, 0), Int.max_value())).units
+}
+
+// What one of `code` costs in a basket.
+pub spec fn cost(list: PriceList, items: Items, code: Code) -> Int {
+  cost_at(list, code, deciding_count(list, items, code))
 }
 
 pub spec fn total_cost(list: PriceList, items: Items) -> Int {
-  items.counts.entry_list().sum(entry => cost(list, entry.key, entry.value))
+  items.counts.entry_list().sum(entry => entry.value * cost(list, items, entry.key))
 }
 
-pub fn price_line(list: PriceList, code: Code, quantity: Quantity) -> Line {
-  claim succeeds == (list.products.has(code) and cost(list, code, quantity) <= Int.max_value())
-  claim if succeeds {
-    result.code == code
-      and result.quantity == quantity
-      and result.amount.units == cost(list, code, quantity)
-      and result.amount.units == quantity * result.unit_price.units
+// Counts every pool in one pass. Goods that have left the list count toward nothing.
+fn count_pools(list: PriceList, items: Items) -> Map<Pool, Int> {
+  var counts = Map<Pool, Int>()
+  for code, quantity in items.counts {
+    pool = list.pool(code) else continue
+    counts[pool] = (counts.get(pool) else 0).checked_add(quantity) else fail Problem.too_large(code)
   }
 
-  product = list.products.get(code) else fail Problem.no_price(code)
-  unit_price = product.unit_price(quantity)
+  counts
+}
+
+// What one of `code` will cost, once `quantity` more of it are in the basket.
+pub fn price_after_scan(list: PriceList, items: Items, code: Code, quantity: Quantity) -> Price {
+  pool = list.pool(code) else fail Problem.no_price(code)
+  var count: Int = quantity
+  for other, present in items.counts {
+    if list.pool(other) != pool { continue }
+    count = count.checked_add(present) else fail Problem.too_many(code)
+  }
+
+  list.products[code].unit_price(count)
+}
+
+fn price_line(list: PriceList, counts: Map<Pool, Int>, code: Code, quantity: Quantity) -> Line {
+  pool = list.pool(code) else fail Problem.no_price(code)
+  product = list.products[code]
+  unit_price = product.unit_price(counts[pool])
   centavos = unit_price.units.checked_mul(quantity) else fail Problem.too_large(code)
   Line {
     code,
@@ -68,7 +113,7 @@ pub fn make(list: PriceList, items: Items) -> Bill {
   claim if succeeds {
     every line in result.lines {
       line.quantity == items.count(line.code)
-        and line.amount.units == cost(list, line.code, line.quantity)
+        and line.unit_price.units == cost(list, items, line.code)
         and line.amount.units == line.quantity * line.unit_price.units
     }
   }
@@ -79,18 +124,21 @@ pub fn make(list: PriceList, items: Items) -> Bill {
     }
   }
 
-  // There's a bill whenever every product has a price, unless the total is too large to hold.
+  // There's a bill whenever every product has a price, unless the total or a count is too large
+  // to hold.
   claim if fails {
-    total_cost(list, items) > Int.max_value()
-      or any code, _ in items.counts { not list.products.has(code) }
+    total_cost(list, items) > Int.max_value() or any code, _ in items.counts {
+      not list.products.has(code) or deciding_count(list, items, code) > Int.max_value()
+    }
   }
 
+  counts = count_pools(list, items)
   var lines = List<Line>(), total: Price = 0
   entries = items.counts.entry_list().sorted_by(entry => entry.key[..])
   for at, entry in entries {
-    invariant total.units == entries[..at].sum(done => cost(list, done.key, done.value))
+    invariant total.units == entries[..at].sum(done => done.value * cost(list, items, done.key))
 
-    line = price_line(list, entry.key, entry.value)
+    line = price_line(list, counts, entry.key, entry.value)
     total = total.checked_add(line.amount) else fail Problem.too_large(entry.key)
     lines.push(line)
   }
@@ -106,44 +154,16 @@ pub proof fn same_goods_same_total(list: PriceList, a: Items, b: Items) {
   permutation_of_equal_maps(a.counts, b.counts)
 }
 
-// No product costs more in one basket than it did in two.
-pub proof fn joining_never_costs_more(list: PriceList, code: Code, a: Quantity, b: Quantity) {
-  require a + b <= Int.max_value()
-  claim cost(list, code, a + b) <= cost(list, code, a) + cost(list, code, b)
+// No product costs more in a joined basket than it did in one that went into it.
+pub proof fn joining_never_costs_more(list: PriceList, part: Items, joined: Items, code: Code) {
+  require joined.includes(part)
+  claim cost(list, joined, code) <= cost(list, part, code)
 }
 
 // The shopkeeper never pays more for a joined basket than for the two that went into it.
 pub proof fn joined_total_is_no_more(list: PriceList, a: Items, b: Items, joined: Items) {
   require every code: Code { joined.count(code) == a.count(code) + b.count(code) }
   claim total_cost(list, joined) <= total_cost(list, a) + total_cost(list, b)
-
-  entries = joined.counts.entry_list()
-  total_by_codes(list, a, joined)
-  total_by_codes(list, b, joined)
-  prove every entry in entries {
-    cost(list, entry.key, entry.value)
-      <= cost(list, entry.key, a.count(entry.key)) + cost(list, entry.key, b.count(entry.key))
-  } by {
-    if a.count(entry.key) >= 1 and b.count(entry.key) >= 1 {
-      joining_never_costs_more(list, entry.key, a.count(entry.key), b.count(entry.key))
-    }
-  }
-}
-
-// A total can be added up over the products of any basket that has all of its own.
-proof fn total_by_codes(list: PriceList, items: Items, wider: Items) {
-  require wider.includes(items)
-  claim total_cost(list, items)
-    == wider.counts.entry_list().sum(entry => cost(list, entry.key, items.count(entry.key)))
-
-  // Both sides add up a table with a cell for each pair of entries, which is 0 unless they match.
-  sum_by_rows_or_columns(
-    items.counts.entry_list(),
-    wider.counts.entry_list(),
-    (entry, other) => if entry.key == other.key { cost(list, entry.key, entry.value) } else { 0 },
-    entry => cost(list, entry.key, entry.value),
-    other => cost(list, other.key, items.count(other.key)),
-  )
 }
 
 pub fn Bill.itemize(self) -> Text {

@@ -20,3 +20,42 @@ test "there's no total if a product has no price, or the sum can't be held" {
     "20"
   )
 }
+
+fn juices() -> PriceList {
+  prices.parse("""
+    code;name;from;price;mix
+    10;Leite;1;5,49;
+    10;;6;4,99;
+    21;Uva;1;3,20;suco
+    21;;6;2,90;
+    22;Caju;1;3,50;suco
+    22;;10;3,00;
+    23;Amostra;1;0;suco
+    """)
+}
+
+test "a mix is counted together, and each product goes by its own rows" {
+  expect make(juices(), basket_of([("22", 2), ("10", 4), ("21", 4)])).itemize() == """
+    10  Leite  4 x  5,49  21,96
+    21  Uva    4 x  2,90  11,60  case price
+    22  Caju   2 x  3,50   7,00
+    TOTAL R$ 40,56
+    """
+}
+
+test "a scan is priced with the rest of its mix, and not with goods that have left the list" {
+  basket = basket_of([("22", 2), ("99", 50), ("10", 4), ("21", 1)])
+  expect price_after_scan(juices(), basket, "21", 2) == 3.20
+  expect price_after_scan(juices(), basket, "21", 3) == 2.90
+  expect price_after_scan(juices(), basket, "99", 1) fails :no_price("99")
+}
+
+test "a mix that's too large to count is refused, and doesn't stop other scans" {
+  samples = basket_of([("23", Int.max_value() - 1)])
+  expect price_after_scan(juices(), samples, "21", 1) == 2.90
+  expect price_after_scan(juices(), samples, "21", 2) fails :too_many("21")
+
+  joined = basket_of([("23", Int.max_value()), ("21", 1)])
+  expect make(juices(), joined) fails :too_large("21")
+  expect price_after_scan(juices(), joined, "10", 1) == 5.49
+}

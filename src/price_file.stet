@@ -1,9 +1,9 @@
 // The price list in the shared folder, which every till reads.
 import io
 import ./bill { Bill }
-import ./items { Code, Items }
+import ./items { Code, Items, Quantity }
 import ./money
-import ./prices { PriceList, Product }
+import ./prices { Price, PriceList, Product }
 import ./refusal { Refused }
 
 // Checks a list, and puts it in force at every till at once. The first list sets up the folder.
@@ -41,6 +41,13 @@ fn PriceFile.refresh(edit self) {
 pub fn PriceFile.product(edit self, code: Code) -> Product {
   @refresh()
   @list.products.get(code) else fail Refused { reason: bill.Problem.no_price(code).message() }
+}
+
+// It goes by the list that was last read, so that one list decides all of a scan.
+pub fn PriceFile.price_after_scan(self, items: Items, code: Code, quantity: Quantity) -> Price {
+  bill.price_after_scan(@list, items, code, quantity) catch problem {
+    fail Refused { reason: problem.message() }
+  }
 }
 
 pub fn PriceFile.bill_for(edit self, items: Items) -> Bill {

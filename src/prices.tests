@@ -33,3 +33,27 @@ test "a mistake in a list is refused with its line" {
   expect refusal("10;Leite") == "a row has a different number of cells than the header, on line 2"
   expect parse([0xff]) fails InvalidList { reason: "it isn't UTF-8" }
 }
+
+const mix_header = "code;name;from;price;mix\n"
+
+test "products are mixed by the text in their first rows" {
+  list = parse("""
+    {mix_header}21;Uva;1;3;suco
+    21;;6;2;
+    22;Caju;1;3; suco\u{a0}
+    22;;6;2;suco
+    23;Manga;1;3;Suco
+    24;Sal;1;3;" "
+    25;Arroz;1;3;24
+    """)
+  expect list.pool("21") == :mix("suco") and list.pool("22") == :mix("suco")
+  expect list.pool("23") == :mix("Suco")
+  expect list.pool("24") == :alone("24") and list.pool("25") == :mix("24")
+  expect list.pool("26") is none
+}
+
+test "a later row can't change a product's mix, or give it one" {
+  expect parse("{mix_header}21;Uva;1;3;{each("", "Suco", "chá")}\n21;;6;2;suco") fails InvalidList {
+    reason: "line 3: a product's later rows have to leave its mix empty, or repeat it",
+  }
+}

@@ -143,10 +143,11 @@ fn Till.scan(edit self, code: Code, quantity: Quantity) -> Text {
   claim Held.commit.calls.size <= 1
 
   product = @prices.product(code)
+  price = @prices.price_after_scan(@in_hand().items(), code, quantity)
   @in_hand().commit(:scanned(code, quantity))
   count = @in_hand().items().count(code)
   name = printf.replace_control_chars(product.name)
-  "ok {quantity} x {name}: {count} in the basket at {money.format(product.unit_price(count))}"
+  "ok {quantity} x {name}: {count} in the basket at {money.format(price)}"
 }
 
 fn Till.void(edit self, code: Code, quantity: Quantity) -> Text {
