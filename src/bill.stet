@@ -4,7 +4,7 @@ import json { Json }
 import unicode
 import ./items { Code, Items, Quantity }
 import ./money
-import ./prices { Pool, Price, PriceList }
+import ./prices { Article, Pool, Price, PriceList }
 
 pub data Line {
   code: Code,
@@ -27,33 +27,46 @@ pub fn Problem.message(self) -> Text {
   }
 }
 
-// How many units one of `code` adds to a pool's count.
-pub spec fn units_toward(list: PriceList, pool: Pool, code: Code) -> Int {
-  product = list.products.get(code) else return 0
-  is_member = match pool {
-    :mix(mix) => product.mix == mix
-    :alone(only) => product.mix is none and code == only
-  }
-
-  if is_member { 1 } else { 0 }
+// The loose product that a code is, or that it holds.
+pub spec fn loose_code(list: PriceList, code: Code) -> Code {
+  if list.products.has(code) { code } else { list.cases.get(code)?.product_code else code }
 }
 
-pub spec fn pool_count(list: PriceList, items: Items, pool: Pool) -> Int {
+// How many units of that product are in one of `code`.
+pub spec fn units_in(list: PriceList, code: Code) -> Int {
+  if list.products.has(code) { 1 } else { list.cases.get(code)?.units else 1 }
+}
+
+pub spec fn is_listed(list: PriceList, code: Code) -> Bool {
+  list.products.has(loose_code(list, code))
+}
+
+spec fn pool_of(list: PriceList, code: Code) -> Pool? {
+  product = try list.products.get(loose_code(list, code))
+  if product.mix is some(mix) { :mix(mix) } else { :alone(loose_code(list, code)) }
+}
+
+// How many units one of `code` adds to a pool's count.
+spec fn units_toward(list: PriceList, pool: Pool, code: Code) -> Int {
+  if pool_of(list, code) == pool { units_in(list, code) } else { 0 }
+}
+
+spec fn pool_count(list: PriceList, items: Items, pool: Pool) -> Int {
   items.counts.entry_list().sum(entry => entry.value * units_toward(list, pool, entry.key))
 }
 
 // The count that picks the price of `code` in a basket.
 pub spec fn deciding_count(list: PriceList, items: Items, code: Code) -> Int {
-  product = list.products.get(code) else return 0
-  pool_count(list, items, if product.mix is some(mix) { :mix(mix) } else { :alone(code) })
+  pool = pool_of(list, code) else return 0
+  pool_count(list, items, pool)
 }
 
 // What one of `code` costs at that count, in centavos.
 pub spec fn cost_at(list: PriceList, code: Code, count: Int) -> Int {
-  product = list.products.get(code) else return 0
+  product = list.products.get(loose_code(list, code)) else return 0
 
   // No row is from more than an Int holds.
-  product.unit_price(min(max(count, 0), Int.max_value())).units
+  units_in(list, code) * product.unit_price(min(max(count, 0), Int.max_value())).units
 }
 
 // What one of `code` costs in a basket.
@@ -65,12 +78,24 @@ pub spec fn total_cost(list: PriceList, items: Items) -> Int {
   items.counts.entry_list().sum(entry => entry.value * cost(list, items, entry.key))
 }
 
+// Adds the units in `quantity` of an article to a count. Returns none if that's too many to hold.
+fn add_units(count: Int, article: Article, quantity: Quantity) -> Int? {
+  count.checked_add(try quantity.checked_mul(article.units))
+}
+
+// What one of an article costs at a count. Returns none if that's too much to hold.
+fn price_at(article: Article, count: Int) -> Price? {
+  money.Reais.units(try article.product.unit_price(count).units.checked_mul(article.units))
+}
+
 // Counts every pool in one pass. Goods that have left the list count toward nothing.
 fn count_pools(list: PriceList, items: Items) -> Map<Pool, Int> {
   var counts = Map<Pool, Int>()
   for code, quantity in items.counts {
-    pool = list.pool(code) else continue
-    counts[pool] = (counts.get(pool) else 0).checked_add(quantity) else fail Problem.too_large(code)
+    article = list.article(code) else continue
+    pool = article.pool()
+    counts[pool] =
+      add_units(counts.get(pool) else 0, article, quantity) else fail Problem.too_large(code)
   }
 
   counts
@@ -78,27 +103,29 @@ fn count_pools(list: PriceList, items: Items) -> Map<Pool, Int> {
 
 // What one of `code` will cost, once `quantity` more of it are in the basket.
 pub fn price_after_scan(list: PriceList, items: Items, code: Code, quantity: Quantity) -> Price {
-  pool = list.pool(code) else fail Problem.no_price(code)
-  var count: Int = quantity
+  scanned = list.article(code) else fail Problem.no_price(code)
+  pool = scanned.pool()
+  var count = add_units(0, scanned, quantity) else fail Problem.too_many(code)
   for other, present in items.counts {
-    if list.pool(other) != pool { continue }
-    count = count.checked_add(present) else fail Problem.too_many(code)
+    article = list.article(other) else continue
+    if article.pool() != pool { continue }
+    count = add_units(count, article, present) else fail Problem.too_many(code)
   }
 
-  list.products[code].unit_price(count)
+  price_at(scanned, count) else fail Problem.too_large(code)
 }
 
 fn price_line(list: PriceList, counts: Map<Pool, Int>, code: Code, quantity: Quantity) -> Line {
-  pool = list.pool(code) else fail Problem.no_price(code)
-  product = list.products[code]
-  unit_price = product.unit_price(counts[pool])
+  article = list.article(code) else fail Problem.no_price(code)
+  count = counts[article.pool()]
+  unit_price = price_at(article, count) else fail Problem.too_large(code)
   centavos = unit_price.units.checked_mul(quantity) else fail Problem.too_large(code)
   Line {
     code,
-    name: product.name,
+    name: article.name,
     quantity,
     unit_price,
-    is_case_price: unit_price < product.retail,
+    is_case_price: article.product.unit_price(count) < article.product.retail,
     amount: money.Reais.units(centavos),
   }
 }
@@ -128,7 +155,7 @@ pub fn make(list: PriceList, items: Items) -> Bill {
   // to hold.
   claim if fails {
     total_cost(list, items) > Int.max_value() or any code, _ in items.counts {
-      not list.products.has(code) or deciding_count(list, items, code) > Int.max_value()
+      not is_listed(list, code) or deciding_count(list, items, code) > Int.max_value()
     }
   }
 

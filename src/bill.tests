@@ -59,3 +59,35 @@ test "a mix that's too large to count is refused, and doesn't stop other scans" 
   expect make(juices(), joined) fails :too_large("21")
   expect price_after_scan(juices(), joined, "10", 1) == 5.49
 }
+
+fn with_cases() -> PriceList {
+  prices.parse("""
+    code;name;from;price;holds
+    10;Leite;1;5,49;
+    10;;12;4,99;
+    106;Fardo;;;6*10
+    112;Caixa;;;12*10
+    199;Navio;;;{Int.max_value()}*10
+    """)
+}
+
+test "cases of several sizes count together with loose units" {
+  expect make(with_cases(), basket_of([("112", 1), ("10", 5)])).total == 84.83
+  expect make(with_cases(), basket_of([("106", 1), ("10", 5)])).itemize() == """
+    10   Leite  5 x   5,49  27,45
+    106  Fardo  1 x  32,94  32,94
+    TOTAL R$ 60,39
+    """
+  expect make(with_cases(), basket_of([("106", 1), ("112", 2)])).itemize() == """
+    106  Fardo  1 x  29,94   29,94  case price
+    112  Caixa  2 x  59,88  119,76  case price
+    TOTAL R$ 149,70
+    """
+}
+
+test "a case whose units or price can't be held is refused" {
+  expect price_after_scan(with_cases(), Items {}, "199", 1) fails :too_large("199")
+  expect price_after_scan(with_cases(), Items {}, "199", 2) fails :too_many("199")
+  expect price_after_scan(with_cases(), basket_of([("199", 1)]), "10", 1) fails :too_many("10")
+  expect make(with_cases(), basket_of([("199", each(1, 2))])) fails :too_large("199")
+}

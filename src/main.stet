@@ -43,7 +43,7 @@ fn run(folder: Path, command: Command) -> u8 {
   match command {
     :prices(file) => {
       list = price_file.install(folder, io.read(file.path()))
-      io.write_stdout("{price_file.count_products(list.products.size)} priced\n")
+      io.write_stdout("{price_file.count_products(list.size())} priced\n")
     }
     :till(name) => if not till.run(Store.open(folder), name) { return exit_refused }
     :list => io.write_stdout(survey.list(Store.open(folder)))

@@ -3,7 +3,7 @@ import io
 import ./bill { Bill }
 import ./items { Code, Items, Quantity }
 import ./money
-import ./prices { Price, PriceList, Product }
+import ./prices { Price, PriceList }
 import ./refusal { Refused }
 
 // Checks a list, and puts it in force at every till at once. The first list sets up the folder.
@@ -38,9 +38,10 @@ fn PriceFile.refresh(edit self) {
   }
 }
 
-pub fn PriceFile.product(edit self, code: Code) -> Product {
+pub fn PriceFile.name_of(edit self, code: Code) -> Text {
   @refresh()
-  @list.products.get(code) else fail Refused { reason: bill.Problem.no_price(code).message() }
+  article = @list.article(code) else fail Refused { reason: bill.Problem.no_price(code).message() }
+  article.name
 }
 
 // It goes by the list that was last read, so that one list decides all of a scan.

@@ -10,17 +10,36 @@ pub type Price = Reais where it >= 0
 pub data Tier { from: Quantity, price: Price }
 
 pub data Product { name: Text, retail: Price, tiers: List<Tier> = [], mix: Text? = none }
-pub data PriceList { products: Map<Code, Product> = Map() }
+
+// A sealed case has a code of its own, and no price but that of its units.
+pub data Case { name: Text, units: CaseSize, product_code: Code }
+pub type CaseSize = Int where it >= 2
+
+pub data PriceList { products: Map<Code, Product> = Map(), cases: Map<Code, Case> = Map() }
+
+// What a code stands for: one loose unit of a product, or a sealed case of it.
+pub data Article { name: Str, units: Quantity, product_code: read Code, product: read Product }
 
 // The products whose units are counted together.
 pub type Pool = mix(Text) | alone(Code)
 
 pub data InvalidList { reason: Text }
 
+pub fn PriceList.size(self) -> Size { @products.size + @cases.size }
+
 // Returns none for a code that isn't on the list.
-pub fn PriceList.pool(self, code: Code) -> Pool? {
-  product = try @products.get(code)
-  if product.mix is some(mix) { :mix(mix) } else { :alone(code) }
+pub fn PriceList.article(self, code: Code) -> Article? {
+  if @products.get(code) is some(product) {
+    return Article { name: product.name, units: 1, product_code: code, product }
+  }
+
+  case = try @cases.get(code)
+  product = try @products.get(case.product_code)
+  Article { name: case.name, units: case.units, product_code: case.product_code, product }
+}
+
+pub fn Article.pool(self) -> Pool {
+  if @product.mix is some(mix) { :mix(mix) } else { :alone(@product_code) }
 }
 
 pub fn Product.unit_price(self, quantity: Int) -> Price {
@@ -43,24 +62,45 @@ pub fn Product.unit_price(self, quantity: Int) -> Price {
 data Row { code: Code, name: Text, from: Quantity, price: Text, mix: Text = "" }
 Row is csv.Csv
 
+data CaseRow { code: Code, name: Text, from: Text, price: Text, mix: Text = "", holds: Text }
+CaseRow is csv.Csv
+
 const row_options = csv.RecordOptions { trim_cells: true, allow_missing: ["mix"] }
 
-// Reads a list with the columns code;name;from;price, and perhaps mix. Each product has a row from
-// 1 unit, and then a row for each larger quantity at which its price drops.
+// Reads a list with the columns code;name;from;price, and perhaps mix and holds. Each product has a
+// row from 1 unit, and then a row for each larger quantity at which its price drops. Each case has
+// one row, which says what it holds.
 pub fn parse(contents: [u8]) -> PriceList {
   text = contents.utf8() else fail InvalidList { reason: "it isn't UTF-8" }
-  var list = PriceList {}
+  var list = PriceList {}, case_lines = Map<Code, Size>()
   {
     var rows = csv.named_reader(text, ';')
+    holds_column = rows.names.find_where(name => name.trim() == "holds")
     while rows.next() {
-      list.add(rows.decode<Row>(row_options)) catch Mistake(mistake) {
-        fail InvalidList { reason: "line {rows.line}: {mistake.message}" }
+      {
+        if holds_column is some(column) and not rows.row[column].is_blank() {
+          row = rows.decode<CaseRow>(row_options)
+          list.add_case(row)
+          case_lines[row.code] = rows.line
+        } else {
+          list.add(rows.decode<Row>(row_options))
+        }
+      } catch Mistake(mistake) {
+        fail mistake.on_line(rows.line)
       }
     }
   } catch e {
     match e {
       InvalidList(invalid) => fail invalid
       else => fail InvalidList { reason: "{e}" }
+    }
+  }
+
+  // A case's product may be below it, so this waits for the last row.
+  for code, case in list.cases {
+    if list.cases.has(case.product_code) { fail Mistake.holds_case.on_line(case_lines[code]) }
+    if not list.products.has(case.product_code) {
+      fail Mistake.holds_unknown.on_line(case_lines[code])
     }
   }
 
@@ -76,9 +116,20 @@ table Mistake   | message: Str {
   other_mix     | "a product's later rows have to leave its mix empty, or repeat it"
   out_of_order  | "a product's rows have to be from larger and larger quantities"
   does_not_drop | "the price has to drop as the quantity grows"
+  bad_holds     | "what a case holds is written as N*CODE, with N from 2 up"
+  no_case_name  | "a case's row needs its name"
+  priced_case   | "a case's from, price and mix have to be empty"
+  shared_code   | "a case's code can't be on another row"
+  holds_case    | "a case can't hold a case"
+  holds_unknown | "what this case holds isn't on the list"
+}
+
+fn Mistake.on_line(self, line: Size) -> InvalidList {
+  InvalidList { reason: "line {line}: {@message}" }
 }
 
 fn PriceList.add(edit self, row: Row) {
+  if @cases.has(row.code) { fail Mistake.shared_code }
   price = money.parse(row.price) else fail Mistake.bad_price
   mix_name = unicode.trim(row.mix)
   mix: Text? = if mix_name.is_empty() { none } else { mix_name }
@@ -95,4 +146,17 @@ fn PriceList.add(edit self, row: Row) {
   if row.from <= previous.from { fail Mistake.out_of_order }
   if price >= previous.price { fail Mistake.does_not_drop }
   product.tiers.push(Tier { from: row.from, price })
+}
+
+fn PriceList.add_case(edit self, row: CaseRow) {
+  if @products.has(row.code) or @cases.has(row.code) { fail Mistake.shared_code }
+  if row.name.is_empty() { fail Mistake.no_case_name }
+  if not (row.from.is_empty() and row.price.is_empty() and unicode.trim(row.mix).is_empty()) {
+    fail Mistake.priced_case
+  }
+
+  (count, some(code)) = row.holds.cut('*') else fail Mistake.bad_holds
+  number = count.parse_digits(10) else fail Mistake.bad_holds
+  if number < 2 or not items.is_code(code) { fail Mistake.bad_holds }
+  @cases[row.code] = Case { name: row.name, units: number, product_code: code }
 }

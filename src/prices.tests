@@ -34,6 +34,8 @@ test "a mistake in a list is refused with its line" {
   expect parse([0xff]) fails InvalidList { reason: "it isn't UTF-8" }
 }
 
+fn PriceList.pool_of(self, code: Code) -> Pool? { (try @article(code)).pool() }
+
 const mix_header = "code;name;from;price;mix\n"
 
 test "products are mixed by the text in their first rows" {
@@ -46,14 +48,60 @@ test "products are mixed by the text in their first rows" {
     24;Sal;1;3;" "
     25;Arroz;1;3;24
     """)
-  expect list.pool("21") == :mix("suco") and list.pool("22") == :mix("suco")
-  expect list.pool("23") == :mix("Suco")
-  expect list.pool("24") == :alone("24") and list.pool("25") == :mix("24")
-  expect list.pool("26") is none
+  expect list.pool_of("21") == :mix("suco") and list.pool_of("22") == :mix("suco")
+  expect list.pool_of("23") == :mix("Suco")
+  expect list.pool_of("24") == :alone("24") and list.pool_of("25") == :mix("24")
+  expect list.pool_of("26") is none
 }
 
 test "a later row can't change a product's mix, or give it one" {
   expect parse("{mix_header}21;Uva;1;3;{each("", "Suco", "chá")}\n21;;6;2;suco") fails InvalidList {
     reason: "line 3: a product's later rows have to leave its mix empty, or repeat it",
   }
+}
+
+test "cases may be above or below their product, in a list with no mix column" {
+  list = parse("""
+    code; holds ;name;from;price
+    110; 12*010 ;Caixa; ;
+    010; ;Leite;1;5
+    210;2*010;Par;;
+    """)
+  expect list.size() == 3
+  expect list.cases["110"] == Case { name: "Caixa", units: 12, product_code: "010" }
+  expect list.pool_of("110") == :alone("010") and list.pool_of("210") == :alone("010")
+}
+
+// The rows start on line 3, below a product.
+fn case_refusal(rows: Str) -> Text {
+  _ = parse("code;name;from;price;mix;holds\n10;Leite;1;5;;\n{rows}") catch invalid {
+    return invalid.reason
+  }
+
+  "accepted"
+}
+
+test "what a case holds has to be N*CODE" {
+  holds =
+    each("10", "1*10", "0*10", "-2*10", "*10", "2*", "2*3*10", "2,5*10", "{"9".repeat(19)}*10")
+  expect case_refusal("110;Caixa;;;;{holds}")
+    == "line 3: what a case holds is written as N*CODE, with N from 2 up"
+}
+
+test "a case has no from, price or mix" {
+  expect case_refusal("110;Caixa;{each("1;;", ";5;", ";;suco", "1;5;")};12*10")
+    == "line 3: a case's from, price and mix have to be empty"
+}
+
+test "a mistake about a case is refused with its line" {
+  case = "110;Caixa;;;;12*10\n"
+  expect case_refusal("110;;;;;12*10") == "line 3: a case's row needs its name"
+  expect case_refusal("110;Caixa;;;;") == "from: is empty, but must be a whole number, on line 3"
+  expect case_refusal("10;Caixa;;;;12*10") == "line 3: a case's code can't be on another row"
+  expect case_refusal("{case}{case}") == "line 4: a case's code can't be on another row"
+  expect case_refusal("{case}110;Caixa;1;50;;") == "line 4: a case's code can't be on another row"
+  expect case_refusal("110;Caixa;;;;2*110") == "line 3: a case can't hold a case"
+  expect case_refusal("210;Palete;;;;80*110\n{case}") == "line 3: a case can't hold a case"
+  expect case_refusal("\n120;Fardo;;;;6*20\n{case}")
+    == "line 4: what this case holds isn't on the list"
 }

@@ -142,11 +142,10 @@ fn Till.scan(edit self, code: Code, quantity: Quantity) -> Text {
 
   claim Held.commit.calls.size <= 1
 
-  product = @prices.product(code)
+  name = printf.replace_control_chars(@prices.name_of(code))
   price = @prices.price_after_scan(@in_hand().items(), code, quantity)
   @in_hand().commit(:scanned(code, quantity))
   count = @in_hand().items().count(code)
-  name = printf.replace_control_chars(product.name)
   "ok {quantity} x {name}: {count} in the basket at {money.format(price)}"
 }
 

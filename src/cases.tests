@@ -1,0 +1,134 @@
+// Sells sealed cases and mixed flavors through the real main.
+import server/scenarios { CommandResult, write_file }
+import ./shop { baskets, refused, run_till, till, with_shop }
+
+with scenarios
+
+const case_list = """
+  code;name;from;price;mix;holds
+  110;Leite caixa;;;;12*10
+  10;Leite;1;5,49;;
+  10;;12;4,99;;
+  10;;36;4,50;;
+  21;Suco uva;1;3,20;suco;
+  21;;6;2,90;;
+  22;Suco caju;1;3,50; suco ;
+  22;;10;3,00;suco;
+  122;Suco caju fardo;;;;4*22
+  """
+
+// A case of milk has 6, and the juices aren't mixed.
+const later_list = """
+  code;name;from;price;holds
+  10;Leite;1;5,49;
+  10;;12;4,99;
+  110;Leite caixa;;;6*10
+  21;Suco uva;1;3,20;
+  21;;6;2,90;
+  22;Suco caju;1;3,50;
+  22;;10;3,00;
+  122;Suco caju fardo;;;4*22
+  """
+
+fn put_in_force(list: Str) -> CommandResult {
+  write_file("new.csv", list)
+  baskets("prices new.csv")
+}
+
+fn with_cases(scene: fn()) {
+  with_shop(() => {
+    expect put_in_force(case_list) == CommandResult { stdout: "5 products priced\n" }
+    scene()
+  })
+}
+
+test "cases and flavors from two tills count together, and a later list leaves the receipt alone" {
+  with_cases(() => {
+    expect till("1", "new, 5*10, 110, 122, total, park") == [
+      "ok started 1-1",
+      "ok 5 x Leite: 5 in the basket at 5,49",
+      "ok 1 x Leite caixa: 1 in the basket at 59,88",
+      "ok 1 x Suco caju fardo: 1 in the basket at 14,00",
+      "10   Leite            5 x   4,99  24,95  case price",
+      "110  Leite caixa      1 x  59,88  59,88  case price",
+      "122  Suco caju fardo  1 x  14,00  14,00",
+      "TOTAL R$ 98,83",
+      "ok basket 1-1 is still open",
+      "ok parked 1-1",
+    ]
+
+    receipt = """
+      10   Leite            5 x   4,99  24,95  case price
+      110  Leite caixa      1 x  59,88  59,88  case price
+      122  Suco caju fardo  1 x  14,00  14,00
+      21   Suco uva         3 x   2,90   8,70  case price
+      22   Suco caju        2 x   3,50   7,00
+      TOTAL R$ 114,53
+      """
+    expect till("2", "new, 4*21, 2*22, join 1-1, total, split 21, close").join("\n") == """
+      ok started 2-1
+      ok 4 x Suco uva: 4 in the basket at 3,20
+      ok 2 x Suco caju: 2 in the basket at 3,50
+      ok joined 1-1 into 2-1: 5 products, R$ 114,43
+      10   Leite            5 x   4,99  24,95  case price
+      110  Leite caixa      1 x  59,88  59,88  case price
+      122  Suco caju fardo  1 x  12,00  12,00  case price
+      21   Suco uva         4 x   2,90  11,60  case price
+      22   Suco caju        2 x   3,00   6,00  case price
+      TOTAL R$ 114,43
+      ok basket 2-1 is still open
+      left in 2-1: 5 products, R$ 114,53
+      ok split off and parked 2-2: 1 product, R$ 3,20
+      {receipt}
+      ok closed 2-1
+      """
+
+    expect put_in_force(later_list) == CommandResult { stdout: "5 products priced\n" }
+    expect baskets("show 2-1") == CommandResult { stdout: "2-1 is closed\n{receipt}\n" }
+  })
+}
+
+test "a list with a case of cases leaves the old one in force" {
+  with_cases(() => {
+    expect put_in_force("""
+      code;name;from;price;mix;holds
+      10;Leite;1;9,99;;
+      110;Leite caixa;;;;12*10
+      210;Leite palete;;;;80*110
+      """)
+      == refused("the price list can't be used: line 4: a case can't hold a case")
+    expect till("1", "new, 110")[1] == "ok 1 x Leite caixa: 1 in the basket at 59,88"
+  })
+}
+
+test "a case is voided and split whole, and never reached into" {
+  with_cases(() => {
+    expect run_till("1", "new, 3*110, 10, void 2*10, split 2*10, void 110, split 110").stdout
+        .lines()[3..8]
+      == [
+        "refused: the basket has only 1 of 10",
+        "refused: the basket has only 1 of 10",
+        "ok voided 1 of 110: 2 in the basket",
+        "left in 1-1: 2 products, R$ 64,87",
+        "ok split off and parked 1-3: 1 product, R$ 59,88",
+      ]
+  })
+}
+
+test "a case that has left the list counts toward nothing, and doesn't stop a scan" {
+  with_cases(() => {
+    _ = till("1", "new, 110")
+    expect put_in_force("code;name;from;price\n10;Leite;1;5,49\n10;;12;4,99").exit_code == 0
+    expect run_till("1", "resume 1-1, 10, total").stdout.lines()[1..3]
+      == ["ok 1 x Leite: 1 in the basket at 5,49", "refused: 110 isn't on the price list"]
+  })
+}
+
+test "a scan of more units than can be counted changes nothing" {
+  with_cases(() => {
+    expect run_till("1", "new, {Int.max_value() / 12 + 1}*110, 110").stdout.lines()[1..3] == [
+      "refused: that's too many of 110 to count",
+      "ok 1 x Leite caixa: 1 in the basket at 59,88",
+    ]
+  })
+}
