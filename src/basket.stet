@@ -13,6 +13,11 @@ pub type Event =
   | gave_up(BasketId, Items)     // These items left, to start another basket.
   | split_from(BasketId, Items)  // This is the other basket's side of that.
   | closed(Bill)
+  | unpacked(Unpacking)
+
+// It records the units, so that a later price list doesn't alter them.
+pub data Unpacking { case_code: Code, cases: Quantity, product_code: Code, units: Quantity }
+  where case_code != product_code
 
 pub Event is Json { is_saved = true }
 
@@ -49,6 +54,7 @@ pub fn Event.describe(self) -> Text {
     :gave_up(id, _) => "split off {id}"
     :split_from(id, _) => "split from {id}"
     :closed(_) => "closed"
+    :unpacked(unpacking) => "unpacked {unpacking.cases}*{unpacking.case_code}"
   }
 }
 
@@ -63,7 +69,12 @@ pub spec fn Event.change(self, had: Items, code: Code) -> Int {
     :gave_up(_, items) => -items.count(code)
     :joined_into(_) => -had.count(code)
     :closed(_) => 0
+    :unpacked(unpacking) => unpacking.change(code)
   }
+}
+
+pub spec fn Unpacking.change(self, code: Code) -> Int {
+  if code == @case_code { -@cases } else if code == @product_code { @units } else { 0 }
 }
 
 pub fn Basket.apply(edit self, event: Event) {
@@ -111,6 +122,7 @@ pub fn Basket.apply(edit self, event: Event) {
     }
     :split_from(_, items) => put_in(edit @items, items)
     :closed(receipt) => @ending = :closed(receipt)
+    :unpacked(unpacking) => unpack(edit @items, unpacking)
   }
 }
 
@@ -122,4 +134,12 @@ fn put_in(edit held: Items, more: Items) {
 fn take_out(edit held: Items, part: Items) {
   if held.find_shortage(part) is some(code) { fail Refusal.too_few(code, held.count(code)) }
   held.remove(part)
+}
+
+// Both halves are checked before either is done, so that a refusal changes nothing.
+fn unpack(edit held: Items, unpacking: Unpacking) {
+  cases = Items.of(unpacking.case_code, unpacking.cases)
+  if held.find_shortage(cases) is some(code) { fail Refusal.too_few(code, held.count(code)) }
+  put_in(edit held, Items.of(unpacking.product_code, unpacking.units))
+  held.remove(cases)
 }

@@ -13,3 +13,14 @@ test "a closed basket refuses every event" (event: Event) {
   expect basket.apply(event) fails :has_ended
   expect basket.apply(:joined_into("1-1")) fails :has_ended
 }
+
+test "an unpacking that's refused leaves the cases sealed" {
+  var basket = Basket.new()
+  basket.apply(:scanned("110", 2))
+  basket.apply(:scanned("10", Int.max_value() - 11))
+  before = copy basket
+  one = Unpacking { case_code: "110", cases: 1, product_code: "10", units: 12 }
+  expect basket.apply(:unpacked(one)) fails :too_many("10")
+  expect basket.apply(:unpacked(Unpacking { ..one, cases: 3 })) fails :too_few("110", 2)
+  expect basket == before
+}

@@ -1,6 +1,7 @@
 // Sells sealed cases and mixed flavors through the real main.
 import server/scenarios { CommandResult, write_file }
-import ./shop { baskets, refused, run_till, till, with_shop }
+import ./mishaps { stop }
+import ./shop { ask, baskets, refused, run_till, start_till, till, with_shop }
 
 with scenarios
 
@@ -130,5 +131,79 @@ test "a scan of more units than can be counted changes nothing" {
       "refused: that's too many of 110 to count",
       "ok 1 x Leite caixa: 1 in the basket at 59,88",
     ]
+  })
+}
+
+test "cases are unpacked by the list in force, and a later list doesn't alter those units" {
+  with_cases(() => {
+    stdout = """
+      refused: there's no basket at this till
+      ok started 3-1
+      ok 3 x Leite caixa: 3 in the basket at 54,00
+      refused: the basket has only 0 of 10
+      refused: the basket has only 0 of 10
+      refused: 77 isn't on the price list
+      refused: 10 isn't a sealed case
+      refused: the basket has only 3 of 110
+      ok unpacked 2 of 110 into 24 of 10
+      10   Leite        24 x   4,50  108,00  case price
+      110  Leite caixa   1 x  54,00   54,00  case price
+      TOTAL R$ 162,00
+      ok basket 3-1 is still open
+      ok voided 1 of 10: 23 in the basket
+      10   Leite        23 x   4,99  114,77  case price
+      110  Leite caixa   1 x  59,88   59,88  case price
+      TOTAL R$ 174,65
+      ok basket 3-1 is still open
+      ok parked 3-1
+
+      """
+    mistakes = "void 10, split 10, unpack 77, unpack 10, unpack 4*110"
+    lines = "unpack 77, new, 3*110, {mistakes}, unpack 2*110, total, void 10, total, park"
+    expect run_till("3", lines) == CommandResult { exit_code: 1, stdout }
+
+    expect put_in_force(later_list).exit_code == 0
+    expect till("4", "resume 3-1, total, unpack 110, close 144,71") == [
+      "ok resumed 3-1: 2 products, R$ 144,71",
+      "10   Leite        23 x   4,99  114,77  case price",
+      "110  Leite caixa   1 x  29,94   29,94  case price",
+      "TOTAL R$ 144,71",
+      "ok basket 3-1 is still open",
+      "ok unpacked 1 of 110 into 6 of 10",
+      "10  Leite  29 x  4,99  144,71  case price",
+      "TOTAL R$ 144,71",
+      "ok closed 3-1",
+    ]
+  })
+}
+
+test "a running till refuses to unpack more units than can be counted, after a shortage" {
+  with_cases(() => {
+    process = start_till("1")
+    for line in ["new", "2*110", "10"] { expect ask(process, line).starts_with("ok") }
+    expect put_in_force(later_list.replace("6*10", "{Int.max_value()}*10")).exit_code == 0
+    expect ask(process, "unpack 3*110") == "refused: the basket has only 2 of 110"
+    expect ask(process, "unpack 2*110") == "refused: that's too many of 10 to count"
+    expect ask(process, "unpack 110") == "refused: that's too many of 10 to count"
+    expect ask(process, "void 10") == "ok voided 1 of 10: 0 in the basket"
+    expect ask(process, "unpack 110") == "ok unpacked 1 of 110 into {Int.max_value()} of 10"
+    expect ask(process, "void 110") == "ok voided 1 of 110: 0 in the basket"
+  })
+}
+
+test "recovery names an unpacking, and keeps its units under a later list" {
+  with_cases(() => {
+    process = start_till("1")
+    for line in ["new", "2*110", "unpack 2*110"] { expect ask(process, line).starts_with("ok") }
+    stop(process)
+    expect put_in_force(later_list).exit_code == 0
+    expect baskets("recover 1-1").stdout
+      == "recovered and parked 1-1: 1 product, R$ 119,76\nlast change: unpacked 2*110\n"
+  })
+}
+
+test "help lists unpack" {
+  with_cases(() => {
+    expect till("1", "help").any(line => line.starts_with("unpack [N*]CODE "))
   })
 }

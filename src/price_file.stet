@@ -1,5 +1,6 @@
 // The price list in the shared folder, which every till reads.
 import io
+import ./basket { Unpacking }
 import ./bill { Bill }
 import ./items { Code, Items, Quantity }
 import ./money
@@ -40,15 +41,32 @@ fn PriceFile.refresh(edit self) {
 
 pub fn PriceFile.name_of(edit self, code: Code) -> Text {
   @refresh()
-  article = @list.article(code) else fail Refused { reason: bill.Problem.no_price(code).message() }
-  article.name
+  (@list.article(code) else fail unlisted(code)).name
 }
+
+fn unlisted(code: Code) -> Refused { Refused { reason: bill.Problem.no_price(code).message() } }
 
 // It goes by the list that was last read, so that one list decides all of a scan.
 pub fn PriceFile.price_after_scan(self, items: Items, code: Code, quantity: Quantity) -> Price {
   bill.price_after_scan(@list, items, code, quantity) catch problem {
     fail Refused { reason: problem.message() }
   }
+}
+
+// What that many of a basket's cases turn into, by the list that the file holds now.
+pub fn PriceFile.unpacking(edit self, items: Items, code: Code, cases: Quantity) -> Unpacking {
+  @refresh()
+  if @list.products.has(code) { fail Refused { reason: "{code} isn't a sealed case" } }
+  case = @list.cases.get(code) else fail unlisted(code)
+
+  // The basket checks this too, but a shortage has to be reported ahead of an overflow.
+  if items.count(code) < cases {
+    fail Refused { reason: basket.Refusal.too_few(code, items.count(code)).message() }
+  }
+
+  units = cases.checked_mul(case.units)
+    else fail Refused { reason: basket.Refusal.too_many(case.product_code).message() }
+  Unpacking { case_code: code, cases, product_code: case.product_code, units }
 }
 
 pub fn PriceFile.bill_for(edit self, items: Items) -> Bill {

@@ -9,6 +9,7 @@ pub type Request =
   | new
   | scan(Code, Quantity)
   | void(Code, Quantity)
+  | unpack(Code, Quantity)
   | total
   | park
   | resume(BasketId)
@@ -21,6 +22,7 @@ pub const help = """
   new                  start a basket
   [N*]CODE             scan one unit, or N
   void [N*]CODE        take back a scan
+  unpack [N*]CODE      turn one sealed case, or N, into loose units
   total                show the itemized total
   park                 leave the basket for any till
   resume BASKET        claim a parked basket
@@ -36,6 +38,10 @@ pub fn parse(line: Str) -> Request {
     ["void", word] => {
       (code, quantity) = parse_units(word)
       :void(code, quantity)
+    }
+    ["unpack", word] => {
+      (code, quantity) = parse_units(word)
+      :unpack(code, quantity)
     }
     ["total"] => :total
     ["park"] => :park
@@ -87,6 +93,7 @@ fn parse_units(word: Str) -> (Code, Quantity) {
 
 expect parse("007") == :scan("007", 1)
 expect parse("  void  12*007 ") == :void("007", 12)
+expect parse("unpack 2*110") == :unpack("110", 2)
 
 test "a malformed line is refused" {
   line = each(
@@ -97,6 +104,9 @@ test "a malformed line is refused" {
     "1,5*10",
     "void -1*10",
     "void",
+    "unpack",
+    "unpack 0*110",
+    "unpack 110 122",
     "new 1",
     "milk",
     "split",

@@ -96,6 +96,7 @@ fn Till.answer(edit self, asked: Request) -> Text {
     :new => @start_basket()
     :scan(code, quantity) => @scan(code, quantity)
     :void(code, quantity) => @void(code, quantity)
+    :unpack(code, cases) => @unpack(code, cases)
     :total => "{@bill().itemize()}\nok basket {@in_hand().entry.id} is still open"
     :park => @park()
     :resume(id) => @resume(id)
@@ -158,6 +159,12 @@ fn Till.void(edit self, code: Code, quantity: Quantity) -> Text {
 
   @in_hand().commit(:voided(code, quantity))
   "ok voided {quantity} of {code}: {@in_hand().items().count(code)} in the basket"
+}
+
+fn Till.unpack(edit self, code: Code, cases: Quantity) -> Text {
+  unpacking = @prices.unpacking(@in_hand().items(), code, cases)
+  @in_hand().commit(:unpacked(unpacking))
+  "ok unpacked {cases} of {code} into {unpacking.units} of {unpacking.product_code}"
 }
 
 fn Till.bill(edit self) -> Bill { @prices.bill_for(@in_hand().items()) }
