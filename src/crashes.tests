@@ -1,5 +1,5 @@
 // Kills tills, cuts the power and breaks the disk in the middle of each command, and of recovery.
-import server/scenarios { HostProcess, power_loss }
+import server/scenarios { HostProcess, power_loss, write_file }
 import ./mishaps {
   distinct_kill_points, is_confirmed, kill_before, most_file_operations, recover_all, shown_counts,
   stop,
@@ -46,15 +46,19 @@ fn holdings() -> Text {
   found.join(" ")
 }
 
-// Recovers, and checks that the step was taken whole or not at all, and that this lasts.
-fn check_outcome(step: Step, was_confirmed: Bool) {
+// Recovers, and checks that a step was taken whole or not at all, and that this lasts.
+fn check_either(before: Str, done: Str, was_confirmed: Bool) {
   recover_all()
   outcome = holdings()
-  expect outcome == step.done or (outcome == untouched and not was_confirmed)
+  expect outcome == done or (outcome == before and not was_confirmed)
 
   power_loss()
   recover_all()
   expect holdings() == outcome
+}
+
+fn check_outcome(step: Step, was_confirmed: Bool) {
+  check_either(untouched, step.done, was_confirmed)
 }
 
 test "whatever fails during a command, it's taken whole or not at all" {
@@ -107,5 +111,40 @@ test "whatever fails during recovery, it can be run again" {
     expect kill_during(step, operation)
     _ = simulate(() => baskets("recover 1-1"))
     check_outcome(step, was_confirmed: false)
+  })
+}
+
+// Till 1 has basket 1-1, with sealed cases in it.
+fn open_with_cases() -> HostProcess {
+  write_file("cases.csv", "code;name;from;price;holds\n10;Leite;1;5;\n110;Caixa;;;12*10\n")
+  expect baskets("prices cases.csv").exit_code == 0
+  process = start_till("1")
+  for line in ["new", "5*10", "3*110"] { expect ask(process, line).starts_with("ok") }
+  process
+}
+
+fn check_unpacking(was_confirmed: Bool) {
+  check_either("1-1: 5 of 10, 3 of 110;", "1-1: 29 of 10, 1 of 110;", was_confirmed)
+}
+
+test "whatever fails during an unpacking, it happens wholly or not at all" {
+  set_time_limit(300s)
+  with_shop(() => {
+    process = open_with_cases()
+    was_confirmed = simulate(() => is_confirmed(process, "unpack 2*110"))
+    stop(process)
+    if each(false, true) { power_loss() }
+    check_unpacking(was_confirmed)
+  })
+}
+
+test "a till is killed before each file operation of an unpacking" {
+  operation = each(1..=most_file_operations)
+  with_shop(() => {
+    was_killed = kill_before(operation, open_with_cases(), "unpack 2*110")
+    if operation == 1 { expect was_killed }
+    if operation == most_file_operations { expect not was_killed }
+    if each(false, true) { power_loss() }
+    check_unpacking(not was_killed)
   })
 }

@@ -1,14 +1,46 @@
 // Compares whole sales with a model that knows nothing about tills, baskets or files.
 import tasks
-import server/scenarios
+import server/scenarios { write_file }
 import ./shop { baskets, run_till, till, with_shop }
 
 with scenarios
 
-table Goods | code: Str {
-  milk      | "10"
-  rice      | "20"
-  salt      | "30"
+const shelves = """
+  code;name;from;price;mix;holds
+  106;Leite fardo;;;;6*10
+  10;Leite 1 L;1;5,49;;
+  10;;12;4,99;;
+  10;;24;4,50;;
+  20;Arroz 5 kg;1;28,90;;
+  20;;6;26,00;;
+  30;Sal 1 kg;1;2,15;;
+  41;Suco uva;1;3,20;suco;
+  41;;6;2,90;;
+  42;Suco caju;1;3,50;suco;
+  42;;20;3,00;;
+  112;Leite caixa;;;;12*10
+  142;Suco caju fardo;;;;4*42
+  """
+
+fn with_shelves(scene: fn()) {
+  with_shop(() => {
+    write_file("shelves.csv", shelves)
+    expect baskets("prices shelves.csv").exit_code == 0
+    scene()
+  })
+}
+
+type Loose = milk | rice | salt | grape | cashew
+
+table Goods   | code: Str | loose: Loose | units: Int {
+  milk        | "10"      | :milk        | 1
+  rice        | "20"      | :rice        | 1
+  salt        | "30"      | :salt        | 1
+  grape       | "41"      | :grape       | 1
+  cashew      | "42"      | :cashew      | 1
+  milk_pack   | "106"     | :milk        | 6
+  milk_case   | "112"     | :milk        | 12
+  cashew_pack | "142"     | :cashew      | 4
 }
 
 table Lane | till: Str {
@@ -23,23 +55,34 @@ data Scan { lane: Lane, goods: Goods, quantity: Few }
 type Scans = List<Scan> where it.size <= 12
 
 // The shop's shelf labels, in centavos.
-table shelf_price(goods: Goods, quantity: Int) -> Int {
-  :milk | 24..    => 450
-  :milk | 12..=23 => 499
-  :milk | _       => 549
-  :rice | 6..     => 2600
-  :rice | _       => 2890
-  :salt | _       => 215
+table shelf_price(loose: Loose, count: Int) -> Int {
+  :milk   | 24..    => 450
+  :milk   | 12..=23 => 499
+  :milk   | _       => 549
+  :rice   | 6..     => 2600
+  :rice   | _       => 2890
+  :salt   | _       => 215
+  :grape  | 6..     => 290
+  :grape  | _       => 320
+  :cashew | 20..    => 300
+  :cashew | _       => 350
 }
 
+fn counts_with(a: Loose, b: Loose) -> Bool {
+  a == b or (a is :grape | :cashew and b is :grape | :cashew)
+}
+
+fn loose_units(scans: [Scan]) -> List<Loose> {
+  scans.flat_map(scan => List.filled(scan.quantity * scan.goods.units, scan.goods.loose))
+}
+
+// Opens every case, and prices the units one at a time.
 fn amount_due(scans: [Scan]) -> Text {
-  centavos = Goods.all.sum(goods => {
-    quantity = scans.filter(scan => scan.goods == goods).sum(scan => Int(scan.quantity))
-    quantity * shelf_price(goods, quantity)
-  })
-
-  "{centavos / 100},{(centavos % 100).zero_pad(2)}"
+  units = loose_units(scans)
+  reais(units.sum(unit => shelf_price(unit, units.count(other => counts_with(unit, other)))))
 }
+
+fn reais(centavos: Int) -> Text { "{centavos / 100},{(centavos % 100).zero_pad(2)}" }
 
 fn Scan.typed(self) -> Text { "{@quantity}*{@goods.code}" }
 
@@ -49,7 +92,7 @@ fn scan_and_park(lane: Lane, scans: [Scan]) {
 }
 
 test "the price is the same however the goods were divided" (scans: Scans, payer: Lane) {
-  with_shop(() => {
+  with_shelves(() => {
     _ = tasks.map(Lane.all, lane => scan_and_park(lane, scans))
     joins = Lane.all.filter(lane => lane != payer).map(lane => "join {lane.till}-1").join(", ")
     _ = till("d", "resume {payer.till}-1, {joins}, close {amount_due(scans)}")
@@ -59,11 +102,33 @@ test "the price is the same however the goods were divided" (scans: Scans, payer
 
 test "each part of a split costs what it would have alone" (kept: Scans, moved: Scans) {
   if moved.is_empty() { return }
-  with_shop(() => {
+  with_shelves(() => {
     all = (kept + moved).map(scan => scan.typed()).join(", ")
     part = moved.map(scan => scan.typed()).join(" ")
     _ = till("a", "new, {all}, split {part}, close {amount_due(kept)}")
     _ = till("b", "resume a-2, close {amount_due(moved)}")
+  })
+}
+
+test "unpacking any of the cases leaves the total as it was" (sealed: Scans, opened: Scans) {
+  with_shelves(() => {
+    all = (sealed + opened).map(scan => scan.typed())
+    unpacks = opened.filter(scan => scan.goods.units > 1).map(scan => "unpack {scan.typed()}")
+    due = amount_due(sealed + opened)
+    replies = till("a", "new, {all.join(", ")}, total, {unpacks.join(", total, ")}, close")
+    totals = replies.filter(reply => reply.starts_with("TOTAL"))
+    expect totals.size >= 2 and totals.all(total => total.replace(".", "") == "TOTAL R$ {due}")
+  })
+}
+
+test "a scan's reply has what one of it now costs" (earlier: Scans, last: Scan) {
+  with_shelves(() => {
+    scans = earlier + [last]
+    replies = till("a", "new, {scans.map(scan => scan.typed()).join(", ")}")
+    count = scans.filter(scan => scan.goods == last.goods).sum(scan => Int(scan.quantity))
+    counted = loose_units(scans).count(unit => counts_with(unit, last.goods.loose))
+    price = reais(last.goods.units * shelf_price(last.goods.loose, counted))
+    expect replies[scans.size].ends_with(": {count} in the basket at {price}")
   })
 }
 
