@@ -2,9 +2,12 @@
 // list.
 import json { Json }
 import unicode
-import ./items { Code, Items, Quantity }
+import ./basket { Unpacking }
+import ./items {
+  Code, Items, Quantity, sum_after_two_changes, sum_of_alike, sum_of_joined, sum_of_part,
+}
 import ./money
-import ./prices { Article, Pool, Price, PriceList }
+import ./prices { Article, Case, Pool, Price, PriceList }
 
 pub data Line {
   code: Code,
@@ -52,7 +55,7 @@ spec fn units_toward(list: PriceList, pool: Pool, code: Code) -> Int {
 }
 
 spec fn pool_count(list: PriceList, items: Items, pool: Pool) -> Int {
-  items.counts.entry_list().sum(entry => entry.value * units_toward(list, pool, entry.key))
+  items.sum(code => units_toward(list, pool, code))
 }
 
 // The count that picks the price of `code` in a basket.
@@ -75,7 +78,7 @@ pub spec fn cost(list: PriceList, items: Items, code: Code) -> Int {
 }
 
 pub spec fn total_cost(list: PriceList, items: Items) -> Int {
-  items.counts.entry_list().sum(entry => entry.value * cost(list, items, entry.key))
+  items.sum(code => cost(list, items, code))
 }
 
 // Adds the units in `quantity` of an article to a count. Returns none if that's too many to hold.
@@ -90,8 +93,22 @@ fn price_at(article: Article, count: Int) -> Price? {
 
 // Counts every pool in one pass. Goods that have left the list count toward nothing.
 fn count_pools(list: PriceList, items: Items) -> Map<Pool, Int> {
+  claim if succeeds {
+    every pool: Pool { (result.get(pool) else 0) == pool_count(list, items, pool) }
+  }
+
+  claim if fails {
+    any code, _ in items.counts { deciding_count(list, items, code) > Int.max_value() }
+  }
+
   var counts = Map<Pool, Int>()
   for code, quantity in items.counts {
+    invariant every counted: Pool {
+      (counts.get(counted) else 0)
+          + _rest.entry_list().sum(entry => entry.value * units_toward(list, counted, entry.key))
+        == pool_count(list, items, counted)
+    }
+
     article = list.article(code) else continue
     pool = article.pool()
     counts[pool] =
@@ -103,10 +120,23 @@ fn count_pools(list: PriceList, items: Items) -> Map<Pool, Int> {
 
 // What one of `code` will cost, once `quantity` more of it are in the basket.
 pub fn price_after_scan(list: PriceList, items: Items, code: Code, quantity: Quantity) -> Price {
+  spec new_count = deciding_count(list, items, code) + quantity * units_in(list, code)
+  claim if succeeds { result.units == cost_at(list, code, new_count) }
+
+  // Nothing else in the basket can stop a scan.
+  claim succeeds
+    == (is_listed(list, code)
+      and new_count <= Int.max_value()
+      and cost_at(list, code, new_count) <= Int.max_value())
+
   scanned = list.article(code) else fail Problem.no_price(code)
   pool = scanned.pool()
   var count = add_units(0, scanned, quantity) else fail Problem.too_many(code)
   for other, present in items.counts {
+    invariant count
+        + _rest.entry_list().sum(entry => entry.value * units_toward(list, pool, entry.key))
+      == new_count
+
     article = list.article(other) else continue
     if article.pool() != pool { continue }
     count = add_units(count, article, present) else fail Problem.too_many(code)
@@ -116,6 +146,16 @@ pub fn price_after_scan(list: PriceList, items: Items, code: Code, quantity: Qua
 }
 
 fn price_line(list: PriceList, counts: Map<Pool, Int>, code: Code, quantity: Quantity) -> Line {
+  spec pooled = if pool_of(list, code) is some(pool) { counts.get(pool) else 0 } else { 0 }
+  claim succeeds
+    == (is_listed(list, code) and quantity * cost_at(list, code, pooled) <= Int.max_value())
+  claim if succeeds {
+    result.code == code
+      and result.quantity == quantity
+      and result.unit_price.units == cost_at(list, code, pooled)
+      and result.amount.units == quantity * result.unit_price.units
+  }
+
   article = list.article(code) else fail Problem.no_price(code)
   count = counts[article.pool()]
   unit_price = price_at(article, count) else fail Problem.too_large(code)
@@ -178,19 +218,93 @@ pub proof fn same_goods_same_total(list: PriceList, a: Items, b: Items) {
   require every code: Code { a.count(code) == b.count(code) }
   claim total_cost(list, a) == total_cost(list, b)
 
-  permutation_of_equal_maps(a.counts, b.counts)
+  prove every code: Code { cost(list, a, code) == cost(list, b, code) } by {
+    if pool_of(list, code) is some(pool) {
+      sum_of_alike(a, b, other => units_toward(list, pool, other))
+    }
+  }
+
+  sum_of_alike(a, b, code => cost(list, a, code))
 }
 
 // No product costs more in a joined basket than it did in one that went into it.
 pub proof fn joining_never_costs_more(list: PriceList, part: Items, joined: Items, code: Code) {
   require joined.includes(part)
   claim cost(list, joined, code) <= cost(list, part, code)
+
+  if pool_of(list, code) is some(pool) {
+    sum_of_part(part, joined, other => units_toward(list, pool, other))
+  }
 }
 
 // The shopkeeper never pays more for a joined basket than for the two that went into it.
 pub proof fn joined_total_is_no_more(list: PriceList, a: Items, b: Items, joined: Items) {
   require every code: Code { joined.count(code) == a.count(code) + b.count(code) }
   claim total_cost(list, joined) <= total_cost(list, a) + total_cost(list, b)
+
+  sum_of_joined(a, b, joined, code => cost(list, joined, code))
+  part_costs_no_more(list, a, joined)
+  part_costs_no_more(list, b, joined)
+}
+
+proof fn part_costs_no_more(list: PriceList, part: Items, joined: Items) {
+  require joined.includes(part)
+  claim part.sum(code => cost(list, joined, code)) <= total_cost(list, part)
+
+  prove every entry in part.counts.entry_list() {
+    entry.value * cost(list, joined, entry.key) <= entry.value * cost(list, part, entry.key)
+  } by {
+    joining_never_costs_more(list, part, joined, entry.key)
+  }
+}
+
+// In any basket, a sealed case costs exactly what its units cost loose.
+pub proof fn case_costs_its_units(list: PriceList, items: Items, code: Code, case: Case) {
+  require is_case(list, code, case)
+  claim cost(list, items, code) == case.units * cost(list, items, case.product_code)
+}
+
+pub spec fn is_case(list: PriceList, code: Code, case: Case) -> Bool {
+  list.cases.get(code) == case
+    and not list.products.has(code)
+    and list.products.has(case.product_code)
+}
+
+// Whether it gives just the units that the list says are in those cases.
+pub spec fn is_by_list(list: PriceList, unpacking: Unpacking) -> Bool {
+  list.cases.get(unpacking.case_code) is some(case)
+    and is_case(list, unpacking.case_code, case)
+    and unpacking.product_code == case.product_code
+    and unpacking.units == unpacking.cases * case.units
+}
+
+pub proof fn unpacking_keeps_total(
+  list: PriceList,
+  unpacking: Unpacking,
+  before: Items,
+  after: Items,
+) {
+  require is_by_list(list, unpacking)
+  require every code: Code {
+    after.count(code) == before.count(code) + unpacking.change(code)
+  }
+
+  claim total_cost(list, after) == total_cost(list, before)
+
+  sealed = unpacking.case_code
+  loose = unpacking.product_code
+  prove every code: Code { cost(list, after, code) == cost(list, before, code) } by {
+    if pool_of(list, code) is some(pool) {
+      sum_after_two_changes(before, after, sealed, loose, other => units_toward(list, pool, other))
+    }
+  }
+
+  case_costs_its_units(list, before, sealed, list.cases[sealed])
+  sum_after_two_changes(before, after, sealed, loose, code => cost(list, before, code))
+  prove after.count(sealed) - before.count(sealed) == -unpacking.cases
+  prove after.count(loose) - before.count(loose) == unpacking.units
+  prove after.sum(code => cost(list, before, code)) == total_cost(list, before)
+  prove after.sum(code => cost(list, before, code)) == total_cost(list, after)
 }
 
 pub fn Bill.itemize(self) -> Text {

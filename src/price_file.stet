@@ -15,7 +15,11 @@ pub fn install(store: Path, contents: [u8]) -> PriceList {
   list
 }
 
-pub type PriceFile { path: Path, contents: List<u8>? = none, list: PriceList = PriceList {} }
+pub type PriceFile {
+  path: Path,
+  contents: List<u8>? = none,
+  pub readonly list: PriceList = PriceList {},
+}
   // The parsed list is never out of step with the bytes that it's remembered for.
   claim if @contents is some(contents) { is_list_in(contents, @list) }
 
@@ -55,9 +59,17 @@ pub fn PriceFile.price_after_scan(self, items: Items, code: Code, quantity: Quan
 
 // What that many of a basket's cases turn into, by the list that the file holds now.
 pub fn PriceFile.unpacking(edit self, items: Items, code: Code, cases: Quantity) -> Unpacking {
+  claim if succeeds {
+    result.case_code == code and result.cases == cases and bill.is_by_list(@list, result)
+  }
+
+  claim if succeeds {
+    last io.read(path, _) returned contents and path == @path and is_list_in(contents, @list)
+  }
+
   @refresh()
+  case = @list.article(code) else fail unlisted(code)
   if @list.products.has(code) { fail Refused { reason: "{code} isn't a sealed case" } }
-  case = @list.cases.get(code) else fail unlisted(code)
 
   // The basket checks this too, but a shortage has to be reported ahead of an overflow.
   if items.count(code) < cases {

@@ -84,12 +84,14 @@ fn Till.answer(edit self, asked: Request) -> Text {
     any Till.close(_, _) returned reply { reply == result }
   }
 
-  // What's scanned or voided is what was typed, and it's done once.
+  // What's scanned, voided or unpacked is what was typed, and it's done once.
   claim before Till.scan(_, code, quantity) { asked == :scan(code, quantity) }
   claim before Till.void(_, code, quantity) { asked == :void(code, quantity) }
+  claim before Till.unpack(_, code, cases) { asked == :unpack(code, cases) }
   claim if succeeds and asked is :scan(_, _) { Till.scan returned _ }
   claim if succeeds and asked is :void(_, _) { Till.void returned _ }
-  claim Till.scan.calls.size <= 1 and Till.void.calls.size <= 1
+  claim if succeeds and asked is :unpack(_, _) { Till.unpack returned _ }
+  claim Till.scan.calls.size <= 1 and Till.void.calls.size <= 1 and Till.unpack.calls.size <= 1
 
   if @held is some(basket) { basket.check_is_in_place() }
   match asked {
@@ -162,8 +164,33 @@ fn Till.void(edit self, code: Code, quantity: Quantity) -> Text {
 }
 
 fn Till.unpack(edit self, code: Code, cases: Quantity) -> Text {
+  claim if succeeds {
+    any Held.commit(_, event) returned _ {
+      event is :unpacked(saved)
+        and saved.case_code == code
+        and saved.cases == cases
+        and bill.is_by_list(@prices.list, saved)
+    }
+  }
+
+  claim Held.commit.calls.size <= 1
+
+  // The shopkeeper pays the same, at the prices that were just read.
+  claim if succeeds {
+    old @held is some(before)
+      and @held is some(after)
+      and bill.total_cost(@prices.list, after.items())
+        == bill.total_cost(@prices.list, before.items())
+  }
+
   unpacking = @prices.unpacking(@in_hand().items(), code, cases)
   @in_hand().commit(:unpacked(unpacking))
+  proof bill.unpacking_keeps_total(
+    @prices.list,
+    unpacking,
+    (old self).in_hand().items(),
+    @in_hand().items(),
+  )
   "ok unpacked {cases} of {code} into {unpacking.units} of {unpacking.product_code}"
 }
 
