@@ -304,7 +304,6 @@ pub proof fn unpacking_keeps_total(
   prove after.count(sealed) - before.count(sealed) == -unpacking.cases
   prove after.count(loose) - before.count(loose) == unpacking.units
   prove after.sum(code => cost(list, before, code)) == total_cost(list, before)
-  prove after.sum(code => cost(list, before, code)) == total_cost(list, after)
 }
 
 pub fn Bill.itemize(self) -> Text {

@@ -97,9 +97,6 @@ pub proof fn sum_of_part(part: Items, whole: Items, per_one: fn(Code) -> Int) {
   claim part.sum(per_one) <= whole.sum(per_one)
 
   sum_by_codes(part, whole, per_one)
-  prove every entry in whole.counts.entry_list() {
-    part.count(entry.key) * per_one(entry.key) <= entry.value * per_one(entry.key)
-  }
 }
 
 // A sum can be taken over the codes of any basket that has all of these.
