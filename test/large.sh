@@ -26,3 +26,29 @@ wait
 grep -qxF 'ok joined 3-1 into 1-1: 2000 products, R$ 54.000,00' screen4
 grep -qxF 'left in 1-1: 2000 products, R$ 55.000,00' screen4
 baskets show 1-1 | grep -qxF 'TOTAL R$ 54.000,00'
+
+# The same products as one mix, each with a case of 6, whose price drops only at 36,000 units.
+{
+  echo 'code;name;from;price;mix;holds'
+  seq 7890000000001 7890000050000 | awk '{
+    print "1" $1 ";Caixa " NR ";;;;6*" $1
+    print $1 ";Produto " NR ";1;2,50;tudo;\n" $1 ";;36000;2,25;;"
+  }'
+} > list.csv
+[ "$(baskets prices list.csv)" = '100000 products priced' ]
+
+for till in 5 6 7; do
+  { echo new; seq 17890000000001 17890000002000; } | baskets till "$till" > "screen$till" &
+done
+wait
+
+{
+  printf 'resume 5-1\njoin 6-1\njoin 7-1\n'
+  seq 17890000000001 17890000002000 | sed 's/^/unpack 2*/'
+  echo close
+} | baskets till 8 > screen8
+
+grep -qxF 'ok joined 6-1 into 5-1: 2000 products, R$ 60.000,00' screen8
+grep -qxF 'ok joined 7-1 into 5-1: 2000 products, R$ 81.000,00' screen8
+[ "$(grep -c '^ok unpacked 2 of .* into 12 of ' screen8)" = 2000 ]
+baskets show 5-1 | grep -qxF 'TOTAL R$ 81.000,00'
