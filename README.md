@@ -32,8 +32,9 @@ The second till ends with:
 | At a till | What it does |
 |-|-|
 | `new` | Starts a basket, with an id such as `2-1`. |
-| `CODE` or `N*CODE` | Scans one unit, or N. |
+| `CODE` or `N*CODE` | Scans one unit or sealed case, or N. |
 | `void [N*]CODE` | Takes back a scan. |
+| `unpack [N*]CODE` | Turns one sealed case, or N, into the loose units that the price list gives. |
 | `total` | Shows the itemized total. |
 | `park`, `resume BASKET` | Leaves the basket for any till, or claims a parked one. |
 | `join BASKET` | Moves all of a parked basket into this one. |
@@ -45,9 +46,19 @@ till parks its basket when its input ends or fails, or at SIGTERM, SIGINT or SIG
 anything was refused, 2 for a wrong command line, and 3 if a file or the output failed.
 
 The price list has a row for each product from 1 unit, and one for each quantity at which its price
-drops, as in [example/prices.csv](example/prices.csv). Tills that run as different users need a
-common group, and umask 002. A supervisor has to be in that group, or be root, and may have any
-umask. Only local disks have been tested, and not NFS or SMB.
+drops, as in [example/prices.csv](example/prices.csv). It may have either or both of these columns:
+
+- `holds` makes a row a sealed case, as in `17891000100100;Leite caixa;;;;12*7891000100103`. A case
+  has no price of its own, and costs what its units would cost loose.
+- `mix` counts products together, if their first rows have the same text in it.
+
+All of a basket's units of a product and of the rest of its mix, loose or in cases, make one count.
+That picks the price from the product's own rows. Upgrade every till before you use either column,
+since older versions ignore `mix`, refuse a list that has a case, and take a basket with an
+unpacking for a damaged one.
+
+Tills that run as different users need a common group, and umask 002. A supervisor has to be in that
+group, or be root, and may have any umask. Only local disks have been tested, and not NFS or SMB.
 
 ## How it works
 
@@ -65,10 +76,14 @@ finished/, any second file, and the size that was noted in sizes/ at its last pa
 Each proof is about the steps that one process takes, whatever the disk answers. None says what the
 disk holds after a crash, or what another process does meanwhile.
 
-- **Prices.** A bill has a line for each product, at the lowest price that its quantity has earned,
-  and the total is the exact sum. Under one price list, two baskets with the same goods have the
-  same total, and a joined basket's total is never more than the two totals. Parsing the list is
-  only tested.
+- **Prices.** A bill has a line for each product and each kind of case. A unit is at the lowest
+  price that the count of its product and its mix, loose or in cases, has earned. A case costs
+  exactly what its units do, and the total is the exact sum. Under one price list, two baskets with
+  the same goods have the same total, and a joined basket's total is never more than the two totals.
+  Parsing the list, the `case price` mark and a scan's reply are only tested.
+- **Unpacking.** `unpack` swaps just the cases that were asked for, for just the units that the list
+  it has read gives, and the total under that list stays the same. It saves one line, and doesn't
+  succeed until that has been synced. When it's refused, and with what words, is only tested.
 - **Scans.** A scan or a void changes just its own product's count, by just the quantity that was
   asked for, and doesn't succeed until its line has been written and synced. A basket that's
   resumed, joined or recovered is the replay of all that was read from its file, and recovery's new
@@ -107,10 +122,12 @@ ended is filed away.
   power and fails the disk, during those and during recovery. Histories with a crash in each step
   are compared with a model: a join or a split that's undone and tried again, a split that's joined
   back, and generated ones of up to ten steps. `test/kills.py` kills four real tills 240 times.
+- **An unpacking happens wholly or not at all, and a confirmed one is never lost.** The simulation
+  kills a till before each of its file operations, cuts the power and fails the disk.
 - **One till has a basket, and one closes it.** Tills and supervisors race in simulation, a claim is
   stalled before each of its file operations, and `test/run.sh` uses the kernel's own locks.
 - **Damaged files and old copies are refused,** apart from the case that's proved above.
 - **What a supervisor recovers stays the tills' to use.** Owners and modes are compared on a
   simulated disk, and no test runs as a second real user.
 - Reading commands, saying `ok` only after the other commands have saved, `list` and `show`. Whole
-  sales are compared with a model of the shelf prices.
+  sales, with cases, mixes and unpacking, are compared with a model of the shelf prices.
