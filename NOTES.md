@@ -1,20 +1,27 @@
 # Notes
 
 ## Open questions about the spec
-None. The owner has settled the earlier ones, and their answers are among the rules and limits below.
+- **Should a join add the two baskets' discounts?** It does now. The ticket says that a basket's
+  discount is the last one typed for it, and doesn't mention joins. But dropping the parked basket's
+  could make the shopkeeper pay more (rule 4), and the total would depend on which basket was in
+  hand (rule 3). So one agreement that's typed on both baskets comes off twice, until the operator
+  types `discount` again on the joined one.
 
 ## Rules that must always hold
 1. Every scanned item is in exactly one basket, even after a crash in the middle of a join or a
    split. It leaves only when an operator voids it, or unpacks a case into its units.
 2. A basket is closed only once, and its receipt never changes afterward.
 3. The same goods cost the same, to the centavo, however they were divided among tills, with cases
-   and mixes too.
-4. Joining baskets never makes the shopkeeper pay more, with cases and mixes too.
+   and mixes too. With discounts, it doesn't matter which basket is joined into which.
+4. Joining baskets never makes the shopkeeper pay more, with cases, mixes and discounts too.
 5. A scan that the till confirmed is never lost, even if the till is killed or the power fails.
 6. Only one till has a basket at a time, and nobody can take it from a till that's alive.
 7. A sealed case costs exactly what its units would cost loose, so unpacking never changes a total.
 8. After a crash, an unpacking has happened wholly or not at all, and one that was confirmed is
    never lost.
+9. A total is exactly the bill's lines less its `DISCOUNT`, and is never below R$ 0,00.
+10. A discount that the till confirmed survives a crash. After one in the middle of a join, it's in
+    exactly one basket, with the items.
 
 ## Other rules
 ### Prices, cases and mixes
@@ -43,6 +50,20 @@ None. The owner has settled the earlier ones, and their answers are among the ru
 - A count or an amount in centavos that wouldn't fit in 63 bits is refused. So a scan is refused if
   its product's count, with cases and mix, or the price of one case wouldn't fit. If a join or a new
   list makes one of those too large, the basket has no total until some is voided or split off.
+
+### Discounts
+- `discount` is refused for the first of these: the amount is miswritten, there's no basket, the
+  basket has no total, or the amount is more than the goods cost before any discount. That goes for
+  `discount 0` too. With no amount, or with two, it isn't a command.
+- A discount stays through scans, voids, unpacking, parking, resuming, recovery and new price lists.
+  A split leaves all of it in the basket in hand, and the new basket has none.
+- It comes off after case prices, and changes no product's line. If the goods cost less than the
+  discount, only what they cost comes off, and all of it applies again once they cost enough. If
+  nothing comes off, there's no `DISCOUNT` line.
+- A join adds the whole of both discounts, even one that was more than its own goods cost. It's
+  refused if their sum in centavos wouldn't fit in 63 bits. The next `discount` replaces the sum.
+- Every total that's printed for a basket, and the one that `close AMOUNT` checks, is after the
+  discount.
 
 ### Tills and baskets
 - A till has one basket at a time, and a scan with none is refused. Only one process can run under a
@@ -75,8 +96,8 @@ None. The owner has settled the earlier ones, and their answers are among the ru
   and never removed or repaired, so a person has to choose which copy is right.
 - There's no list of closed baskets outside the folder. A basket can be closed again if the whole
   folder is rolled back, or if its receipt is deleted from finished/ and an old copy is put back.
-- If the end of a dead till's file is damaged, scans, voids and unpackings since the last park, join
-  or split can be lost unnoticed.
+- If the end of a dead till's file is damaged, scans, voids, unpackings and discounts since the last
+  park, join or split can be lost unnoticed.
 - Recovery drops a last line that's cut off or has zeros, as a power cut leaves on the usual Linux
   disks. Any other garbage is refused as damage, and a person has to remove it.
 - Stop the tills before you restore a backup. If a restore puts a new file in place of an open one,
