@@ -1,5 +1,5 @@
-// Works out a basket's itemized total. Every bill is made afresh from the counts and the price
-// list.
+// Works out a basket's itemized total. Every bill is made afresh from the counts, the price list
+// and the discount.
 import json { Json }
 import unicode
 import ./basket { Unpacking }
@@ -18,7 +18,10 @@ pub data Line {
   amount: Price,
 }
 
-pub data Bill is Json { lines: List<Line>, total: Price }
+// `discount` is what came off, which may be less than was agreed. `total` is what's left to pay.
+pub data Bill { lines: List<Line>, discount: Price = 0, total: Price }
+
+pub Bill is Json { omits_defaults = true }
 
 pub type Problem = no_price(Code) | too_large(Code) | too_many(Code)
 
@@ -79,6 +82,11 @@ pub spec fn cost(list: PriceList, items: Items, code: Code) -> Int {
 
 pub spec fn total_cost(list: PriceList, items: Items) -> Int {
   items.sum(code => cost(list, items, code))
+}
+
+// What the shopkeeper pays, in centavos.
+pub spec fn amount_due(list: PriceList, items: Items, discount: Price) -> Int {
+  max(total_cost(list, items) - discount.units, 0)
 }
 
 // Adds the units in `quantity` of an article to a count. Returns none if that's too many to hold.
@@ -170,11 +178,14 @@ fn price_line(list: PriceList, counts: Map<Pool, Int>, code: Code, quantity: Qua
   }
 }
 
-pub fn make(list: PriceList, items: Items) -> Bill {
-  claim if succeeds { result.total.units == total_cost(list, items) }
+pub fn make(list: PriceList, items: Items, discount: Price = 0) -> Bill {
+  claim if succeeds { result.total.units == amount_due(list, items, discount) }
   claim if succeeds {
-    result.total.units == result.lines.sum(line => line.amount.units)
+    result.total.units == result.lines.sum(line => line.amount.units) - result.discount.units
   }
+
+  // The store never pays the shopkeeper, or gives away more than was agreed.
+  claim if succeeds { result.total >= 0 and result.discount <= discount }
 
   claim if succeeds { result.lines.size == items.counts.size }
   claim if succeeds {
@@ -200,17 +211,18 @@ pub fn make(list: PriceList, items: Items) -> Bill {
   }
 
   counts = count_pools(list, items)
-  var lines = List<Line>(), total: Price = 0
+  var lines = List<Line>(), subtotal: Price = 0
   entries = items.counts.entry_list().sorted_by(entry => entry.key[..])
   for at, entry in entries {
-    invariant total.units == entries[..at].sum(done => done.value * cost(list, items, done.key))
+    invariant subtotal.units == entries[..at].sum(done => done.value * cost(list, items, done.key))
 
     line = price_line(list, counts, entry.key, entry.value)
-    total = total.checked_add(line.amount) else fail Problem.too_large(entry.key)
+    subtotal = subtotal.checked_add(line.amount) else fail Problem.too_large(entry.key)
     lines.push(line)
   }
 
-  Bill { lines, total }
+  taken_off = min(discount, subtotal)
+  Bill { lines, discount: taken_off, total: subtotal - taken_off }
 }
 
 // The same goods cost the same, in whatever order they reached the basket.
@@ -309,7 +321,8 @@ pub proof fn unpacking_keeps_total(
 pub fn Bill.itemize(self) -> Text {
   rows = @lines.map(line => line.cells())
   table = unicode.format_table(rows, [:left, :left, :right, :right, :right])
-  "{table}TOTAL R$ {money.format(@total)}"
+  discount_line = if @discount > 0 { "DISCOUNT R$ {money.format(@discount)}\n" } else { "" }
+  "{table}{discount_line}TOTAL R$ {money.format(@total)}"
 }
 
 fn Line.cells(self) -> List<Text> {

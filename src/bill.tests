@@ -91,3 +91,19 @@ test "a case whose units or price can't be held is refused" {
   expect price_after_scan(with_cases(), basket_of([("199", 1)]), "10", 1) fails :too_many("10")
   expect make(with_cases(), basket_of([("199", each(1, 2))])) fails :too_large("199")
 }
+
+test "a discount comes off after case prices, and changes no product's line" {
+  expect make(price_list(), basket_of([("20", 5), ("10", 12)]), 1004.88).itemize() == """
+    10  Leite 1 L     12 x    4,99     59,88  case price
+    20  Feijão 30 kg   5 x  215,00  1.075,00
+    DISCOUNT R$ 1.004,88
+    TOTAL R$ 130,00
+    """
+}
+
+test "no more comes off than the goods cost" {
+  discount: Price = money.Reais.units(each(549, 550, Int.max_value()))
+  expect make(price_list(), basket_of([("10", 1)]), discount).itemize()
+    == "10  Leite 1 L  1 x  5,49  5,49\nDISCOUNT R$ 5,49\nTOTAL R$ 0,00"
+  expect make(price_list(), Items {}, discount).itemize() == "TOTAL R$ 0,00"
+}
