@@ -3,7 +3,9 @@
 import json { Json }
 import ./bill { Bill }
 import ./items { Code, Items, Quantity }
+import ./money
 import ./names { BasketId }
+import ./prices { Price }
 
 pub type Event =
   | scanned(Code, Quantity)
@@ -14,6 +16,7 @@ pub type Event =
   | split_from(BasketId, Items)  // This is the other basket's side of that.
   | closed(Bill)
   | unpacked(Unpacking)
+  | discounted(Price)  // This replaces any earlier discount.
 
 // It records the units, so that a later price list doesn't alter them.
 pub data Unpacking { case_code: Code, cases: Quantity, product_code: Code, units: Quantity }
@@ -26,6 +29,7 @@ pub type Ending = closed(Bill) | joined_into(BasketId)
 
 pub type Basket {
   pub readonly items: Items = Items {},
+  pub readonly discount: Price = 0,  // All that was agreed, even while the goods cost less.
   pub readonly ending: Ending? = none,
   pub readonly taken_in: Set<BasketId> = Set(),
   pub readonly split_off: Set<BasketId> = Set(),
@@ -55,6 +59,7 @@ pub fn Event.describe(self) -> Text {
     :split_from(id, _) => "split from {id}"
     :closed(_) => "closed"
     :unpacked(unpacking) => "unpacked {unpacking.cases}*{unpacking.case_code}"
+    :discounted(amount) => "discount {money.format(amount)}"
   }
 }
 
@@ -68,7 +73,7 @@ pub spec fn Event.change(self, had: Items, code: Code) -> Int {
     :took_in(_, items) | :split_from(_, items) => items.count(code)
     :gave_up(_, items) => -items.count(code)
     :joined_into(_) => -had.count(code)
-    :closed(_) => 0
+    :closed(_) | :discounted(_) => 0
     :unpacked(unpacking) => unpacking.change(code)
   }
 }
@@ -123,6 +128,7 @@ pub fn Basket.apply(edit self, event: Event) {
     :split_from(_, items) => put_in(edit @items, items)
     :closed(receipt) => @ending = :closed(receipt)
     :unpacked(unpacking) => unpack(edit @items, unpacking)
+    :discounted(amount) => @discount = amount
   }
 }
 

@@ -7,6 +7,7 @@ import ./basket { Event }
 import ./items { Code, Items }
 import ./journal { Journal }
 import ./names { BasketId, Entry, Place, TillName }
+import ./prices { Price }
 import ./refusal { Refused }
 import ./store { Store }
 import ./traces { Traces }
@@ -180,6 +181,8 @@ pub fn Held.check_is_in_place(self) {
 }
 
 pub fn Held.items(self) -> read Items { @journal.basket.items }
+
+pub fn Held.discount(self) -> Price { @journal.basket.discount }
 
 // Once this returns, the event survives a kill or a power cut, and may be confirmed. After an
 // `io.Error`, the file may or may not have it, and the basket has to be left for recovery.

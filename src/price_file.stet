@@ -81,29 +81,38 @@ pub fn PriceFile.unpacking(edit self, items: Items, code: Code, cases: Quantity)
   Unpacking { case_code: code, cases, product_code: case.product_code, units }
 }
 
-pub fn PriceFile.bill_for(edit self, items: Items) -> Bill {
-  // The bill is for these items, at the prices that the file holds now.
+pub fn PriceFile.bill_for(edit self, items: Items, discount: Price) -> Bill {
+  // The bill is for these items and this discount, at the prices that the file holds now.
   claim if succeeds {
     any io.read(path, _) returned contents {
-      any bill.make(list, billed) returned made {
-        path == @path and is_list_in(contents, list) and identical(billed, items) and made == result
+      any bill.make(list, billed, agreed) returned made {
+        path == @path
+          and is_list_in(contents, list)
+          and identical(billed, items)
+          and agreed == discount
+          and made == result
       }
     }
   }
 
   @refresh()
-  bill.make(@list, items) catch bill.Problem(problem) { fail Refused { reason: problem.message() } }
+  bill.make(@list, items, discount) catch bill.Problem(problem) {
+    fail Refused { reason: problem.message() }
+  }
 }
 
 // For a reply to a change that's already made, which mustn't turn into a refusal for want of a
 // price.
-pub fn PriceFile.summarize(edit self, items: Items) -> Text {
-  products = count_products(items.counts.size)
-  priced = @bill_for(items) catch Refused(refused) {
-    return "{products}, no total: {refused.reason}"
+pub fn PriceFile.summarize(edit self, items: Items, discount: Price) -> Text {
+  priced = @bill_for(items, discount) catch Refused(refused) {
+    return "{count_products(items.counts.size)}, no total: {refused.reason}"
   }
 
-  "{products}, R$ {money.format(priced.total)}"
+  summarize_bill(priced)
+}
+
+pub fn summarize_bill(priced: Bill) -> Text {
+  "{count_products(priced.lines.size)}, R$ {money.format(priced.total)}"
 }
 
 // It has no thousands separator, since in Brazil 2,000 reads as two.

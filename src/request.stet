@@ -3,6 +3,7 @@ import ./basket
 import ./items { Code, Items, Quantity }
 import ./money { Reais }
 import ./names { BasketId }
+import ./prices { Price }
 import ./refusal { Refused }
 
 pub type Request =
@@ -10,6 +11,7 @@ pub type Request =
   | scan(Code, Quantity)
   | void(Code, Quantity)
   | unpack(Code, Quantity)
+  | discount(Price)
   | total
   | park
   | resume(BasketId)
@@ -23,6 +25,7 @@ pub const help = """
   [N*]CODE             scan one unit, or N
   void [N*]CODE        take back a scan
   unpack [N*]CODE      turn one sealed case, or N, into loose units
+  discount AMOUNT      take that much off this basket, in place of any earlier discount
   total                show the itemized total
   park                 leave the basket for any till
   resume BASKET        claim a parked basket
@@ -43,6 +46,7 @@ pub fn parse(line: Str) -> Request {
       (code, quantity) = parse_units(word)
       :unpack(code, quantity)
     }
+    ["discount", amount] => :discount(parse_amount(amount))
     ["total"] => :total
     ["park"] => :park
     ["resume", id] => :resume(parse_id(id))
@@ -63,7 +67,7 @@ fn parse_id(word: Str) -> BasketId {
   names.parse_id(word) else fail Refused { reason: "a basket is written like 3-17" }
 }
 
-fn parse_amount(word: Str) -> Reais {
+fn parse_amount(word: Str) -> Price {
   money.parse(word) else fail Refused { reason: "an amount is written like 1234,50" }
 }
 
@@ -107,6 +111,10 @@ test "a malformed line is refused" {
     "unpack",
     "unpack 0*110",
     "unpack 110 122",
+    "discount",
+    "discount -1",
+    "discount 10%",
+    "discount 4 18",
     "new 1",
     "milk",
     "split",

@@ -49,7 +49,7 @@ pub fn recover(store: Store, id: BasketId) -> Text {
     some(:joined_into(_)) => fail Refused { reason: "{id} is finished" }
     none => {
       var prices = PriceFile.in_store(store.folder)
-      summary = prices.summarize(basket.items())
+      summary = prices.summarize(basket.items(), basket.discount())
       basket.park()
       "{settled}recovered and parked {id}: {summary}\nlast change: {last_change}\n"
     }

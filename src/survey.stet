@@ -17,7 +17,7 @@ pub fn list(store: Store) -> Text fails io.Error {
   var prices = PriceFile.in_store(store.folder), rows = List<List<Text>>()
   for seen in look(store, _ => true) {
     summary = match seen.entry.place {
-      :parked | :open(_) => prices.summarize(seen.replay(store).items) catch Refused(refused) {
+      :parked | :open(_) => seen.summarize(store, edit prices) catch Refused(refused) {
         refused.reason
       }
       // Its items may be counted in the other basket.
@@ -47,7 +47,7 @@ pub fn show(store: Store, id: BasketId) -> Text {
   }
 
   var prices = PriceFile.in_store(store.folder)
-  "{id} is {seen.status()}\n{prices.bill_for(found.items).itemize()}\n"
+  "{id} is {seen.status()}\n{prices.bill_for(found.items, found.discount).itemize()}\n"
 }
 
 fn describe_ending(id: BasketId, ending: Ending) -> Text {
@@ -98,6 +98,11 @@ fn Sighting.replay(self, store: Store) -> Basket {
 
   @traces.check(store, @contents[..replayed.size])
   replayed.basket
+}
+
+fn Sighting.summarize(self, store: Store, edit prices: PriceFile) -> Text {
+  found = @replay(store)
+  prices.summarize(found.items, found.discount)
 }
 
 fn Sighting.status(self) -> Text {

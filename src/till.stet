@@ -10,6 +10,7 @@ import ./items { Code, Items, Quantity }
 import ./money { Reais }
 import ./names { BasketId, TillName }
 import ./price_file { PriceFile }
+import ./prices { Price }
 import ./refusal { Refused }
 import ./request { Request }
 import ./store { Store }
@@ -99,6 +100,7 @@ fn Till.answer(edit self, asked: Request) -> Text {
     :scan(code, quantity) => @scan(code, quantity)
     :void(code, quantity) => @void(code, quantity)
     :unpack(code, cases) => @unpack(code, cases)
+    :discount(amount) => @discount(amount)
     :total => "{@bill().itemize()}\nok basket {@in_hand().entry.id} is still open"
     :park => @park()
     :resume(id) => @resume(id)
@@ -135,7 +137,7 @@ fn Till.resume(edit self, id: BasketId) -> Text {
 
   @check_is_free()
   @held = Held.resume(@store, id, @name)
-  "ok resumed {id}: {@prices.summarize(@in_hand().items())}"
+  "ok resumed {id}: {@summarize()}"
 }
 
 fn Till.scan(edit self, code: Code, quantity: Quantity) -> Text {
@@ -194,7 +196,24 @@ fn Till.unpack(edit self, code: Code, cases: Quantity) -> Text {
   "ok unpacked {cases} of {code} into {unpacking.units} of {unpacking.product_code}"
 }
 
-fn Till.bill(edit self) -> Bill { @prices.bill_for(@in_hand().items()) }
+// One bill decides both the refusal and the reply, in case the price list changes meanwhile.
+fn Till.discount(edit self, amount: Price) -> Text {
+  priced = @prices.bill_for(@in_hand().items(), amount)
+
+  // If less came off than was asked for, that's all that the goods cost.
+  if priced.discount < amount {
+    fail Refused { reason: "the goods cost only R$ {money.format(priced.discount)}" }
+  }
+
+  @in_hand().commit(:discounted(amount))
+  "ok R$ {money.format(amount)} off {@in_hand().entry.id}: {price_file.summarize_bill(priced)}"
+}
+
+fn Till.bill(edit self) -> Bill { @prices.bill_for(@in_hand().items(), @in_hand().discount()) }
+
+fn Till.summarize(edit self) -> Text {
+  @prices.summarize(@in_hand().items(), @in_hand().discount())
+}
 
 fn Till.park(edit self) -> Text {
   basket = @held.take() else fail no_basket
@@ -205,14 +224,14 @@ fn Till.park(edit self) -> Text {
 
 fn Till.join(edit self, id: BasketId) -> Text {
   transfer.join(@store, edit @in_hand(), id)
-  "ok joined {id} into {@in_hand().entry.id}: {@prices.summarize(@in_hand().items())}"
+  "ok joined {id} into {@in_hand().entry.id}: {@summarize()}"
 }
 
 fn Till.split(edit self, part: Items) -> Text {
   id = transfer.split(@store, @name, edit @in_hand(), part)
   """
-    left in {@in_hand().entry.id}: {@prices.summarize(@in_hand().items())}
-    ok split off and parked {id}: {@prices.summarize(part)}
+    left in {@in_hand().entry.id}: {@summarize()}
+    ok split off and parked {id}: {@prices.summarize(part, discount: 0)}
     """
 }
 
@@ -223,8 +242,8 @@ fn Till.close(edit self, paid: Reais?) -> Text {
       and basket.entry == in_hand.entry
       and event is :closed(saved)
       and (paid is none or paid == saved.total)
-      and any PriceFile.bill_for(_, billed) returned made {
-        identical(billed, in_hand.items()) and made == saved
+      and any PriceFile.bill_for(_, billed, agreed) returned made {
+        identical(billed, in_hand.items()) and agreed == in_hand.discount() and made == saved
       }
   }
 
@@ -236,7 +255,7 @@ fn Till.close(edit self, paid: Reais?) -> Text {
   }
 
   // At the right amount, or with none, it goes ahead.
-  claim after PriceFile.bill_for(_, _) returned made {
+  claim after PriceFile.bill_for(_, _, _) returned made {
     if paid is none or paid == made.total { Held.commit called }
   }
 

@@ -1,0 +1,151 @@
+// Takes agreed amounts off baskets through the real main.
+import server/scenarios { CommandResult, power_loss, write_file }
+import ./mishaps { stop }
+import ./shop { ask, baskets, run_till, start_till, till, with_shop }
+
+with scenarios
+
+const first_list = """
+  code;name;from;price;holds
+  10;Leite;1;5,49;
+  10;;12;4,99;
+  110;Leite caixa;;;12*10
+  30;Sal;1;2,15;
+  """
+
+const milk_only = "code;name;from;price\n10;Leite;1;6,00\n"
+
+fn put_in_force(list: Str) -> CommandResult {
+  write_file("new.csv", list)
+  baskets("prices new.csv")
+}
+
+fn with_first_list(scene: fn()) {
+  with_shop(() => {
+    expect put_in_force(first_list) == CommandResult { stdout: "3 products priced\n" }
+    scene()
+  })
+}
+
+test "the last discount stays through a park and a split, and is on the receipt for good" {
+  with_first_list(() => {
+    haggling = "discount 10, discount 64,18, discount 4,18, discount 64,19"
+    haggled = """
+      refused: an amount is written like 1234,50
+      refused: there's no basket at this till
+      ok started 1-1
+      ok 1 x Leite caixa: 1 in the basket at 59,88
+      ok 2 x Sal: 2 in the basket at 2,15
+      ok R$ 10,00 off 1-1: 2 products, R$ 54,18
+      ok R$ 64,18 off 1-1: 2 products, R$ 0,00
+      ok R$ 4,18 off 1-1: 2 products, R$ 60,00
+      refused: the goods cost only R$ 64,18
+      110  Leite caixa  1 x  59,88  59,88  case price
+      30   Sal          2 x   2,15   4,30
+      DISCOUNT R$ 4,18
+      TOTAL R$ 60,00
+      ok basket 1-1 is still open
+      ok parked 1-1
+
+      """
+    expect run_till("1", "discount 1.500, discount 1, new, 110, 2*30, {haggling}, total, park")
+      == CommandResult { exit_code: 1, stdout: haggled }
+    expect baskets("list") == CommandResult { stdout: "1-1  parked  2 products, R$ 60,00\n" }
+    expect baskets("show 1-1").stdout.ends_with("4,30\nDISCOUNT R$ 4,18\nTOTAL R$ 60,00\n")
+
+    receipt = """
+      110  Leite caixa  1 x  59,88  59,88  case price
+      30   Sal          1 x   2,15   2,15
+      DISCOUNT R$ 4,18
+      TOTAL R$ 57,85
+      """
+    paid = """
+      ok resumed 1-1: 2 products, R$ 60,00
+      left in 1-1: 2 products, R$ 57,85
+      ok split off and parked 2-1: 1 product, R$ 2,15
+      refused: the total is R$ 57,85
+      {receipt}
+      ok closed 1-1
+
+      """
+    expect run_till("2", "resume 1-1, split 30, close 62,03, close 57,85")
+      == CommandResult { exit_code: 1, stdout: paid }
+    expect baskets("list").stdout == "2-1  parked  1 product, R$ 2,15\n"
+
+    expect put_in_force(milk_only).exit_code == 0
+    expect baskets("show 1-1") == CommandResult { stdout: "1-1 is closed\n{receipt}\n" }
+  })
+}
+
+test "a discount is cut to what the goods cost, applies whole again, and is removed by 0" {
+  with_first_list(() => {
+    expect till("3", "new, 2*10, discount 8, void 10, total, 11*10, total, park") == [
+      "ok started 3-1",
+      "ok 2 x Leite: 2 in the basket at 5,49",
+      "ok R$ 8,00 off 3-1: 1 product, R$ 2,98",
+      "ok voided 1 of 10: 1 in the basket",
+      "10  Leite  1 x  5,49  5,49",
+      "DISCOUNT R$ 5,49",
+      "TOTAL R$ 0,00",
+      "ok basket 3-1 is still open",
+      "ok 11 x Leite: 12 in the basket at 4,99",
+      "10  Leite  12 x  4,99  59,88  case price",
+      "DISCOUNT R$ 8,00",
+      "TOTAL R$ 51,88",
+      "ok basket 3-1 is still open",
+      "ok parked 3-1",
+    ]
+
+    expect put_in_force(milk_only) == CommandResult { stdout: "1 product priced\n" }
+    expect till("4", "resume 3-1, discount 0, close") == [
+      "ok resumed 3-1: 1 product, R$ 64,00",
+      "ok R$ 0,00 off 3-1: 1 product, R$ 72,00",
+      "10  Leite  12 x  6,00  72,00",
+      "TOTAL R$ 72,00",
+      "ok closed 3-1",
+    ]
+  })
+}
+
+test "a basket that has no total is refused any discount" {
+  with_first_list(() => {
+    _ = till("2", "new, 30")
+    expect put_in_force(milk_only).exit_code == 0
+    stdout = """
+      ok resumed 2-1: 1 product, no total: 30 isn't on the price list
+      refused: 30 isn't on the price list
+      ok parked 2-1
+
+      """
+    expect run_till("4", "resume 2-1, discount {each(0, 1, 999)}, park")
+      == CommandResult { exit_code: 1, stdout }
+  })
+}
+
+test "a discount outlasts an unpacking and an empty basket, and the till's next basket has none" {
+  with_first_list(() => {
+    lines = "new, 110, discount 1, unpack 110, void 12*10, total, discount 0,01, 30, park, new, 30"
+    expect run_till("1", lines).stdout.lines()[5..8]
+      == ["TOTAL R$ 0,00", "ok basket 1-1 is still open", "refused: the goods cost only R$ 0,00"]
+    expect baskets("list").stdout
+      == "1-1  parked  1 product, R$ 1,15\n1-2  parked  1 product, R$ 2,15\n"
+  })
+}
+
+test "recovery keeps a discount, and names it" {
+  with_first_list(() => {
+    process = start_till("1")
+    for line in ["new", "110", "discount 4,18"] { expect ask(process, line).starts_with("ok") }
+    stop(process)
+    if each(false, true) { power_loss() }
+    expect baskets("list").stdout == "1-1  abandoned by till 1  1 product, R$ 55,70\n"
+    expect baskets("recover 1-1").stdout
+      == "recovered and parked 1-1: 1 product, R$ 55,70\nlast change: discount 4,18\n"
+  })
+}
+
+test "help lists discount" {
+  with_shop(() => {
+    expect till("1", "help").any(line => line.starts_with("discount AMOUNT "))
+  })
+}
