@@ -17,6 +17,9 @@ pub type Event =
   | closed(Bill)
   | unpacked(Unpacking)
   | discounted(Price)  // This replaces any earlier discount.
+  // It's `took_in`, for a basket that had a discount. That moves in the same line as the items, so
+  // that no crash can part them.
+  | took_in_discounted(BasketId, Items, Price)
 
 // It records the units, so that a later price list doesn't alter them.
 pub data Unpacking { case_code: Code, cases: Quantity, product_code: Code, units: Quantity }
@@ -39,12 +42,13 @@ pub type Basket {
     if old @ending is not none { identical(self, old self) }
   }
 
-pub type Refusal = too_many(Code) | too_few(Code, present: Int) | has_ended
+pub type Refusal = too_many(Code) | too_few(Code, present: Int) | discounts_too_large | has_ended
 
 pub fn Refusal.message(self) -> Text {
   match self {
     :too_many(code) => "that's too many of {code} to count"
     :too_few(code, present) => "the basket has only {present} of {code}"
+    :discounts_too_large => "the two discounts are too large to add up"
     :has_ended => "the basket is finished"
   }
 }
@@ -53,7 +57,7 @@ pub fn Event.describe(self) -> Text {
   match self {
     :scanned(code, quantity) => "scanned {quantity}*{code}"
     :voided(code, quantity) => "voided {quantity}*{code}"
-    :took_in(id, _) => "took in {id}"
+    :took_in(id, _) | :took_in_discounted(id, _, _) => "took in {id}"
     :joined_into(id) => "joined into {id}"
     :gave_up(id, _) => "split off {id}"
     :split_from(id, _) => "split from {id}"
@@ -70,7 +74,8 @@ pub spec fn Event.change(self, had: Items, code: Code) -> Int {
   match self {
     :scanned(scanned, quantity) => if code == scanned { quantity } else { 0 }
     :voided(voided, quantity) => if code == voided { -quantity } else { 0 }
-    :took_in(_, items) | :split_from(_, items) => items.count(code)
+    :took_in(_, items) | :took_in_discounted(_, items, _) | :split_from(_, items) =>
+      items.count(code)
     :gave_up(_, items) => -items.count(code)
     :joined_into(_) => -had.count(code)
     :closed(_) | :discounted(_) => 0
@@ -80,6 +85,15 @@ pub spec fn Event.change(self, had: Items, code: Code) -> Int {
 
 pub spec fn Unpacking.change(self, code: Code) -> Int {
   if code == @case_code { -@cases } else if code == @product_code { @units } else { 0 }
+}
+
+// A basket's discount after an event, in centavos.
+pub spec fn Event.discount_after(self, had: Price) -> Int {
+  match self {
+    :discounted(amount) => amount.units
+    :took_in_discounted(_, _, more) => had.units + more.units
+    else => had.units
+  }
 }
 
 pub fn Basket.apply(edit self, event: Event) {
@@ -97,7 +111,10 @@ pub fn Basket.apply(edit self, event: Event) {
   // Recovery goes by these, so a basket is noted exactly when its items have moved.
   claim every id: BasketId {
     @taken_in.has(id)
-      == ((old @taken_in).has(id) or (succeeds and event is :took_in(other, _) and other == id))
+      == ((old @taken_in).has(id)
+        or (succeeds
+          and event is :took_in(other, _) | :took_in_discounted(other, _, _)
+          and other == id))
   }
 
   claim every id: BasketId {
@@ -105,9 +122,9 @@ pub fn Basket.apply(edit self, event: Event) {
       == ((old @split_off).has(id) or (succeeds and event is :gave_up(other, _) and other == id))
   }
 
-  // Until it ends, an event is refused only if it would take a count out of range.
+  // Until it ends, an event is refused only if it would take a count or the discount out of range.
   claim if fails and @ending is none {
-    any code: Code {
+    event.discount_after(@discount) > Int.max_value() or any code: Code {
       not 0 <= @items.count(code) + event.change(@items, code) <= Int.max_value()
     }
   }
@@ -119,6 +136,12 @@ pub fn Basket.apply(edit self, event: Event) {
     :took_in(id, items) => {
       put_in(edit @items, items)
       @taken_in.add(id)
+    }
+    :took_in_discounted(id, items, more) => {
+      sum = @discount.checked_add(more) else fail Refusal.discounts_too_large
+      put_in(edit @items, items)
+      @taken_in.add(id)
+      @discount = sum
     }
     :joined_into(id) => (@items, @ending) = (Items {}, :joined_into(id))
     :gave_up(id, items) => {

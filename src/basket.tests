@@ -24,3 +24,16 @@ test "an unpacking that's refused leaves the cases sealed" {
   expect basket.apply(:unpacked(Unpacking { ..one, cases: 3 })) fails :too_few("110", 2)
   expect basket == before
 }
+
+test "a join that's refused brings neither its items nor its discount" {
+  var basket = Basket.new()
+  basket.apply(:scanned("10", Int.max_value()))
+  basket.apply(:discounted(0.01))
+  before = copy basket
+  most: Price = money.Reais.units(Int.max_value())
+  expect basket.apply(:took_in_discounted("2-1", Items.of("10", 1), 5)) fails :too_many("10")
+  expect basket.apply(
+    :took_in_discounted("2-1", Items.of("30", 1), most)
+  ) fails :discounts_too_large
+  expect basket == before
+}

@@ -1,5 +1,5 @@
 // Takes agreed amounts off baskets through the real main.
-import server/scenarios { CommandResult, power_loss, write_file }
+import server/scenarios { CommandResult, power_loss, read_file, write_file }
 import ./mishaps { stop }
 import ./shop { ask, baskets, run_till, start_till, till, with_shop }
 
@@ -141,6 +141,53 @@ test "recovery keeps a discount, and names it" {
     expect baskets("list").stdout == "1-1  abandoned by till 1  1 product, R$ 55,70\n"
     expect baskets("recover 1-1").stdout
       == "recovered and parked 1-1: 1 product, R$ 55,70\nlast change: discount 4,18\n"
+  })
+}
+
+test "a join adds the discounts, whichever basket is in hand, until another is typed" {
+  with_first_list(() => {
+    _ = till("1", "new, 110, discount 5")
+    _ = till("2", "new, 2*30, discount 0,30")
+    (target, source) = each(("1-1", "2-1"), ("2-1", "1-1"))
+    expect till("3", "resume {target}, join {source}")[1]
+      == "ok joined {source} into {target}: 2 products, R$ 58,88"
+    expect till("4", "new, join {target}, discount 4,18")[1..3] == [
+      "ok joined {target} into 4-1: 2 products, R$ 58,88",
+      "ok R$ 4,18 off 4-1: 2 products, R$ 60,00",
+    ]
+  })
+}
+
+test "a split that's joined back either way round has its whole discount, once" {
+  with_first_list(() => {
+    expect till("1", "new, 110, 30, discount 10, split 110")[4..6]
+      == ["left in 1-1: 1 product, R$ 0,00", "ok split off and parked 1-2: 1 product, R$ 59,88"]
+    _ = till("2", "{each("resume 1-1, join 1-2", "resume 1-2, join 1-1")}, close 52,03")
+  })
+}
+
+test "a join whose discounts can't be added leaves both baskets as they were" {
+  with_shop(() => {
+    most = "92233720368547758,07"
+    expect put_in_force("code;name;from;price\n10;Navio;1;{most}\n30;Sal;1;2,15").exit_code == 0
+    _ = till("1", "new, 10, discount {most}")
+    expect run_till("2", "new, 30, discount 0,01, join 1-1").stdout.lines()[3]
+      == "refused: the two discounts are too large to add up"
+    expect baskets("list").stdout
+      == "1-1  parked  1 product, R$ 0,00\n2-1  parked  1 product, R$ 2,14\n"
+  })
+}
+
+test "a sale with no discount is saved as it was before there were any" {
+  with_first_list(() => {
+    _ = till("1", "new, 30, park, new, 30, join 1-1, close")
+    expect (read_file("shop/finished/1-2") else "").lines() == [
+      `c6ced7dd {"scanned":["30",1]}`,
+      `cd379a18 {"took_in":["1-1",{"counts":{"30":1}}]}`,
+      `70889325 {"closed":{"lines":[{"code":"30","name":"Sal","quantity":2,"unit_price":2.15,`
+        + `"is_case_price":false,"amount":4.30}],"total":4.30}}`,
+    ]
+    expect baskets("show 1-2").stdout == "1-2 is closed\n30  Sal  2 x  2,15  4,30\nTOTAL R$ 4,30\n"
   })
 }
 

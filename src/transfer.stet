@@ -43,7 +43,7 @@ spec fn count_once_settled(decider: Held, tied: Held, code: Code) -> Int {
 // Whether this event moves exactly the tied basket's items, which haven't moved yet.
 spec fn is_due(event: Event, decider: Held, tied: Held) -> Bool {
   match event {
-    :took_in(id, items) => id == tied.entry.id
+    :took_in(id, items) | :took_in_discounted(id, items, _) => id == tied.entry.id
       and tied.entry.place == :joining(decider.entry.id)
       and not decider.journal.basket.taken_in.has(id)
       and every code: Code { items.count(code) == tied.items().count(code) }
@@ -94,7 +94,13 @@ pub fn join(store: Store, edit target: Held, id: BasketId) {
   }
 
   source.move_to(:joining(target.entry.id))
-  decide(edit target, :took_in(id, source.items()), source)
+  decide(edit target, taking_in(source), source)
+}
+
+// A basket's discount goes with its items, or joining it would make the shopkeeper pay more.
+fn taking_in(source: Held) -> Event {
+  if source.discount() == 0 { return :took_in(source.entry.id, source.items()) }
+  :took_in_discounted(source.entry.id, source.items(), source.discount())
 }
 
 // Returns the id of the new basket, which is parked.
