@@ -2,7 +2,7 @@
 import server/scenarios { HostProcess, power_loss, write_file }
 import ./mishaps {
   distinct_kill_points, is_confirmed, kill_before, most_file_operations, recover_all, shown_counts,
-  stop,
+  shown_discount, stop,
 }
 import ./shop { ask, baskets, start_till, till, with_shop }
 
@@ -37,7 +37,9 @@ fn holdings() -> Text {
     }
 
     expect shown.exit_code == 0
-    counts = shown_counts(shown.stdout).map((code, count) => "{count} of {code}")
+    var counts = shown_counts(shown.stdout).map((code, count) => "{count} of {code}")
+    discount = shown_discount(shown.stdout)
+    if discount > 0 { counts.push("less {discount}") }
     found.push(
       "{id}{if shown.stdout.contains("is closed") { "+" } else { "" }}: {counts.join(", ")};"
     )
@@ -146,5 +148,46 @@ test "a till is killed before each file operation of an unpacking" {
     if operation == most_file_operations { expect not was_killed }
     if each(false, true) { power_loss() }
     check_unpacking(not was_killed)
+  })
+}
+
+const haggled = "1-1: 5 of 10, less 100; 2-1: 7 of 10, less 20;"
+
+table HaggledStep | line: Str       | done: Str {
+  change          | "discount 4,18" | "1-1: 5 of 10, less 418; 2-1: 7 of 10, less 20;"
+  remove          | "discount 0"    | "1-1: 5 of 10; 2-1: 7 of 10, less 20;"
+  join            | "join 2-1"      | "1-1: 12 of 10, less 120;"
+  split           | "split 2*10"    | "1-1: 3 of 10, less 100; 1-2: 2 of 10; 2-1: 7 of 10, less 20;"
+  close           | "close 26,45"   | "1-1+: 5 of 10, less 100; 2-1: 7 of 10, less 20;"
+}
+
+// Till 1 has basket 1-1, 2-1 is parked, and each has a discount.
+fn open_with_discounts() -> HostProcess {
+  _ = till("2", "new, 7*10, discount 0,20")
+  process = start_till("1")
+  for line in ["new", "5*10", "discount 1"] { expect ask(process, line).starts_with("ok") }
+  process
+}
+
+test "whatever fails during a command, no confirmed discount is lost or doubled" {
+  set_time_limit(300s)
+  step = each(HaggledStep.all)
+  with_shop(() => {
+    process = open_with_discounts()
+    was_confirmed = simulate(() => is_confirmed(process, step.line))
+    stop(process)
+    check_either(haggled, step.done, was_confirmed)
+  })
+}
+
+test "a till is killed before each file operation on baskets with discounts" {
+  set_time_limit(300s)
+  (step, operation) = (each(HaggledStep.all), each(1..=most_file_operations))
+  with_shop(() => {
+    was_killed = kill_before(operation, open_with_discounts(), step.line)
+    if operation == 1 { expect was_killed }
+    if operation == most_file_operations { expect not was_killed }
+    if each(false, true) { power_loss() }
+    check_either(haggled, step.done, not was_killed)
   })
 }

@@ -3,17 +3,18 @@ import sim { Sim }
 import server/scenarios { power_loss }
 import ./mishaps {
   distinct_kill_points, kill_before, most_file_operations, recover_all, shown_counts,
+  shown_discount,
 }
 import ./shop { ask, baskets, start_till, till, with_shop }
 
 with scenarios
 
-data Cart { milk: Int = 0, salt: Int = 0, is_closed: Bool = false }
+data Cart { milk: Int = 0, salt: Int = 0, discount: Int = 0, is_closed: Bool = false }
 
 // Every basket that has items or could get some, and every closed one, by id.
 data Model { carts: Map<Text, Cart> }
 
-type Action = scan | void | park | join(id: Text) | split | close
+type Action = scan | void | park | join(id: Text) | split | close | discount(centavos: Int)
 
 // The till is killed before this file operation, or after its reply if there aren't that many.
 data Crash { operation: Int, cuts_power: Bool }
@@ -26,6 +27,7 @@ fn Action.line(self) -> Text {
     :join(id) => "join {id}"
     :split => "split 2*10"
     :close => "close"
+    :discount(centavos) => "discount 0,{centavos.zero_pad(2)}"
   }
 }
 
@@ -48,6 +50,7 @@ fn Model.after(self, id: Str, action: Action, new_id: Str) -> Model {
     :join(other) => {
       carts[id].milk += @carts[other].milk
       carts[id].salt += @carts[other].salt
+      carts[id].discount += @carts[other].discount
       carts.swap_remove(other)
     }
     :split => {
@@ -55,6 +58,19 @@ fn Model.after(self, id: Str, action: Action, new_id: Str) -> Model {
       carts[new_id] = Cart { milk: 2 }
     }
     :close => carts[id].is_closed = true
+    :discount(centavos) => carts[id].discount = centavos
+  }
+
+  Model { carts }
+}
+
+fn Cart.is_empty(self) -> Bool { @milk == 0 and @salt == 0 }
+
+// These discounts add up to less than any product costs, so only an empty basket hides one.
+fn Model.as_shown(self) -> Model {
+  var carts = copy @carts
+  for id, cart in @carts {
+    if cart.is_empty() { carts[id].discount = 0 }
   }
 
   Model { carts }
@@ -72,6 +88,7 @@ fn observe(known: [Text]) -> Model {
     carts[id] = Cart {
       milk: counts.get("10") else 0,
       salt: counts.get("30") else 0,
+      discount: shown_discount(shown.stdout),
       is_closed: shown.stdout.contains("is closed"),
     }
   }
@@ -95,10 +112,10 @@ fn Model.attempt(edit self, id: Str, action: Action, crash: Crash) -> Bool {
   recover_all()
 
   found = observe(@carts.keys())
-  if was_interrupted and found == self { return false }
+  if was_interrupted and found == @as_shown() { return false }
   new_id = found.carts.keys().first_where(other => not @carts.has(other)) else ""
-  expect found == @after(id, action, new_id)
-  self = found
+  self = @after(id, action, new_id)
+  expect found == @as_shown()
   true
 }
 
@@ -146,7 +163,7 @@ test "a split is joined back either way round, with a crash in each" {
   })
 }
 
-type Verb = scan | void | park | join | split | close
+type Verb = scan | void | park | join | split | close | discount
 
 // The baskets are chosen by their positions among those that are open.
 data Turn { verb: Verb, basket: u8, other: u8, cuts_power: Bool }
@@ -162,6 +179,7 @@ fn Model.action_for(self, id: Str, turn: Turn) -> Action? {
     :join if not others.is_empty() => :join(others[Int(turn.other) % others.size])
     :split if @carts[id].milk >= 2 => :split
     :close if not others.is_empty() => :close
+    :discount if not @carts[id].is_empty() => :discount(Int(turn.other) % 20)
     else => none
   }
 }
@@ -180,6 +198,6 @@ test "any steps, with a crash in each, leave every item in exactly one basket" (
 
     power_loss()
     recover_all()
-    expect observe(model.carts.keys()) == model
+    expect observe(model.carts.keys()) == model.as_shown()
   })
 }

@@ -68,10 +68,16 @@ pub fn distinct_kill_points(name: Str, kill: concurrent fn(Int) -> Bool) -> List
 
 // The quantity of each product, from what `show` printed.
 pub fn shown_counts(shown: Str) -> Map<Text, Int> {
-  lines = shown.lines()
+  lines = shown.lines().filter(line => not line.starts_with("DISCOUNT"))
   Map.of(lines[1..lines.size - 1], line => {
     words = line.words().list()
     quantity = words[(words.find("x") else panic("a line has a quantity")) - 1]
     (copy words[0], quantity.to_int() else panic("a quantity is a number"))
   })
+}
+
+// How many centavos came off, from what `show` printed.
+pub fn shown_discount(shown: Str) -> Int {
+  [amount] = shown.lines().filter_map(line => line.strip_prefix("DISCOUNT R$ ")) else return 0
+  amount.replace(",", "").to_int() else panic("a discount is an amount")
 }

@@ -77,9 +77,14 @@ fn loose_units(scans: [Scan]) -> List<Loose> {
 }
 
 // Opens every case, and prices the units one at a time.
-fn amount_due(scans: [Scan]) -> Text {
+fn goods_cost(scans: [Scan]) -> Int {
   units = loose_units(scans)
-  reais(units.sum(unit => shelf_price(unit, units.count(other => counts_with(unit, other)))))
+  units.sum(unit => shelf_price(unit, units.count(other => counts_with(unit, other))))
+}
+
+fn amount_due(scans: [Scan], discount: Int = 0) -> Text {
+  cost = goods_cost(scans)
+  reais(if cost < discount { 0 } else { cost - discount })
 }
 
 fn reais(centavos: Int) -> Text { "{centavos / 100},{(centavos % 100).zero_pad(2)}" }
@@ -129,6 +134,32 @@ test "a scan's reply has what one of it now costs" (earlier: Scans, last: Scan) 
     counted = loose_units(scans).count(unit => counts_with(unit, last.goods.loose))
     price = reais(last.goods.units * shelf_price(last.goods.loose, counted))
     expect replies[scans.size].ends_with(": {count} in the basket at {price}")
+  })
+}
+
+type Centavos = Int where 0 <= it <= 20_000
+
+// A discount is asked for on all of these goods, and then some are voided.
+data Haggle { kept: Scans, voided: Scans, asked: Centavos }
+
+fn Haggle.agreed(self) -> Int {
+  if @asked <= goods_cost(@kept + @voided) { @asked } else { 0 }
+}
+
+// Parks the basket, and checks its total.
+fn Haggle.ring_up(self, name: Str) {
+  scans = (@kept + @voided).map(scan => scan.typed()).join(", ")
+  voids = @voided.map(scan => "void {scan.typed()}").join(", ")
+  run = run_till(name, "new, {scans}, discount {reais(@asked)}, {voids}, total")
+  expect run.exit_code == if @agreed() == @asked { 0 } else { 1 }
+  expect run.stdout.replace(".", "").contains("TOTAL R$ {amount_due(@kept, @agreed())}\n")
+}
+
+test "a joined sale costs its goods less all that was agreed" (first: Haggle, second: Haggle) {
+  with_shelves(() => {
+    _ = tasks.all(() => first.ring_up("a"), () => second.ring_up("b"))
+    due = amount_due(first.kept + second.kept, first.agreed() + second.agreed())
+    _ = till("c", "resume a-1, join b-1, close {due}")
   })
 }
 
