@@ -104,6 +104,7 @@ pub fn Basket.apply(edit self, event: Event) {
     }
   }
 
+  claim if succeeds { @discount.units == event.discount_after(old @discount) }
   claim if old @ending is not none { fails }
   claim if succeeds and event is :joined_into(id) { @ending == :joined_into(id) }
   claim if succeeds and event is :closed(receipt) { @ending == :closed(receipt) }

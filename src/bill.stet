@@ -2,7 +2,7 @@
 // and the discount.
 import json { Json }
 import unicode
-import ./basket { Unpacking }
+import ./basket { Basket, Unpacking }
 import ./items {
   Code, Items, Quantity, sum_after_two_changes, sum_of_alike, sum_of_joined, sum_of_part,
 }
@@ -257,6 +257,19 @@ pub proof fn joined_total_is_no_more(list: PriceList, a: Items, b: Items, joined
   sum_of_joined(a, b, joined, code => cost(list, joined, code))
   part_costs_no_more(list, a, joined)
   part_costs_no_more(list, b, joined)
+}
+
+// That holds after discounts too, so long as the joined basket has both.
+pub proof fn joined_amount_due_is_no_more(list: PriceList, a: Basket, b: Basket, joined: Basket) {
+  require every code: Code {
+    joined.items.count(code) == a.items.count(code) + b.items.count(code)
+  }
+
+  require joined.discount.units == a.discount.units + b.discount.units
+  claim amount_due(list, joined.items, joined.discount)
+    <= amount_due(list, a.items, a.discount) + amount_due(list, b.items, b.discount)
+
+  joined_total_is_no_more(list, a.items, b.items, joined.items)
 }
 
 proof fn part_costs_no_more(list: PriceList, part: Items, joined: Items) {

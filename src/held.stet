@@ -199,6 +199,10 @@ pub fn Held.commit(edit self, event: Event) {
   claim if fails Refused(_) { io.File.add never called }
   claim @entry == old @entry
   claim if succeeds {
+    @discount().units == event.discount_after((old self).discount())
+  }
+
+  claim if succeeds {
     every code: Code {
       @items().count(code)
         == (old self).items().count(code) + event.change((old self).items(), code)

@@ -94,6 +94,10 @@ fn Till.answer(edit self, asked: Request) -> Text {
   claim if succeeds and asked is :unpack(_, _) { Till.unpack returned _ }
   claim Till.scan.calls.size <= 1 and Till.void.calls.size <= 1 and Till.unpack.calls.size <= 1
 
+  // A discount is given only on request, for the amount that was typed.
+  claim before Till.discount(_, amount) { asked == :discount(amount) }
+  claim if succeeds and asked is :discount(_) { Till.discount returned _ }
+
   if @held is some(basket) { basket.check_is_in_place() }
   match asked {
     :new => @start_basket()
@@ -183,6 +187,7 @@ fn Till.unpack(edit self, code: Code, cases: Quantity) -> Text {
       and @held is some(after)
       and bill.total_cost(@prices.list, after.items())
         == bill.total_cost(@prices.list, before.items())
+      and after.discount() == before.discount()
   }
 
   unpacking = @prices.unpacking(@in_hand().items(), code, cases)
@@ -198,6 +203,23 @@ fn Till.unpack(edit self, code: Code, cases: Quantity) -> Text {
 
 // One bill decides both the refusal and the reply, in case the price list changes meanwhile.
 fn Till.discount(edit self, amount: Price) -> Text {
+  claim if succeeds {
+    any Held.commit(_, event) returned _ { event == :discounted(amount) }
+  }
+
+  claim if succeeds { @held is some(after) and after.discount() == amount }
+  claim if fails Refused(_) { io.File.add never called }
+
+  // It's never more than the goods cost, at the prices that were just read.
+  claim if succeeds {
+    old @held is some(before) and amount.units <= bill.total_cost(@prices.list, before.items())
+  }
+
+  // Up to that, it goes ahead.
+  claim after PriceFile.bill_for(_, _, _) returned made {
+    if amount.units <= made.lines.sum(line => line.amount.units) { Held.commit called }
+  }
+
   priced = @prices.bill_for(@in_hand().items(), amount)
 
   // If less came off than was asked for, that's all that the goods cost.

@@ -40,16 +40,25 @@ spec fn count_once_settled(decider: Held, tied: Held, code: Code) -> Int {
   decider.items().count(code) + kept
 }
 
-// Whether this event moves exactly the tied basket's items, which haven't moved yet.
+// The same for their discounts, in centavos.
+spec fn discount_once_settled(decider: Held, tied: Held) -> Int {
+  kept = if has_items_of(decider.journal.basket, tied.entry) { 0 } else { tied.discount().units }
+  decider.discount().units + kept
+}
+
+// Whether this event moves exactly the tied basket's items and discount, which haven't moved yet.
 spec fn is_due(event: Event, decider: Held, tied: Held) -> Bool {
   match event {
     :took_in(id, items) | :took_in_discounted(id, items, _) => id == tied.entry.id
       and tied.entry.place == :joining(decider.entry.id)
       and not decider.journal.basket.taken_in.has(id)
+      and event.discount_after(decider.discount())
+        == decider.discount().units + tied.discount().units
       and every code: Code { items.count(code) == tied.items().count(code) }
     :gave_up(id, items) => id == tied.entry.id
       and tied.entry.place == :splitting(decider.entry.id)
       and not decider.journal.basket.split_off.has(id)
+      and tied.discount() == 0
       and every code: Code { items.count(code) == tied.items().count(code) }
     else => false
   }
@@ -73,6 +82,13 @@ pub fn join(store: Store, edit target: Held, id: BasketId) {
       locked == id and every code: Code {
         target.items().count(code) == (old target).items().count(code) + source.items().count(code)
       }
+    }
+  }
+
+  claim if succeeds {
+    any Held.lock_parked(_, locked) returned source {
+      locked == id
+        and target.discount().units == (old target).discount().units + source.discount().units
     }
   }
 
@@ -118,6 +134,10 @@ pub fn split(store: Store, till: TillName, edit source: Held, part: Items) -> Ba
     }
   }
 
+  // All of the discount stays with this one.
+  claim if succeeds { source.discount() == (old source).discount() }
+  claim before decide(_, _, tied) { tied.discount() == 0 }
+
   // A crash before the line leaves what the one basket had.
   claim before decide(decider, _, tied) {
     every code: Code {
@@ -152,6 +172,11 @@ fn decide(edit decider: Held, event: Event, take tied: Held) {
     identical(settled.entry, tied.entry) and every code: Code {
       count_once_settled(by, settled, code) == count_once_settled(old decider, tied, code)
     }
+  }
+
+  // Nor is any discount.
+  claim before settle(by, settled) {
+    discount_once_settled(by, settled) == discount_once_settled(old decider, tied)
   }
 
   // After a disk error, nobody knows yet whether the line counts.
