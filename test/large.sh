@@ -52,3 +52,14 @@ grep -qxF 'ok joined 6-1 into 5-1: 2000 products, R$ 60.000,00' screen8
 grep -qxF 'ok joined 7-1 into 5-1: 2000 products, R$ 81.000,00' screen8
 [ "$(grep -c '^ok unpacked 2 of .* into 12 of ' screen8)" = 2000 ]
 baskets show 5-1 | grep -qxF 'TOTAL R$ 81.000,00'
+
+# Two carts of cases, each with a discount, whose sum is on the receipt.
+for till in 9 10; do
+  { echo new; seq 17890000000001 17890000002000; echo "discount ${till}00,50"; } |
+    baskets till "$till" > "screen$till" &
+done
+wait
+
+grep -qxF 'ok R$ 1.000,50 off 10-1: 2000 products, R$ 28.999,50' screen10
+printf 'resume 9-1\njoin 10-1\nclose 58099\n' | baskets till 11 > screen11
+baskets show 9-1 | grep -qxF 'DISCOUNT R$ 1.901,00'
