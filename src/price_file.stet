@@ -95,6 +95,15 @@ pub fn PriceFile.bill_for(edit self, items: Items, discount: Price) -> Bill {
     }
   }
 
+  // All of the discount comes off, or what the goods cost if that's less.
+  claim if succeeds {
+    result.discount.units == min(discount.units, bill.total_cost(@list, items))
+  }
+
+  claim if succeeds {
+    result.lines.sum(line => line.amount.units) == bill.total_cost(@list, items)
+  }
+
   @refresh()
   bill.make(@list, items, discount) catch bill.Problem(problem) {
     fail Refused { reason: problem.message() }
