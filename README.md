@@ -35,10 +35,11 @@ The second till ends with:
 | `CODE` or `N*CODE` | Scans one unit or sealed case, or N. |
 | `void [N*]CODE` | Takes back a scan. |
 | `unpack [N*]CODE` | Turns one sealed case, or N, into the loose units that the price list gives. |
+| `discount AMOUNT` | Takes an agreed amount off this basket, in place of any earlier discount. `discount 0` removes it. |
 | `total` | Shows the itemized total. |
 | `park`, `resume BASKET` | Leaves the basket for any till, or claims a parked one. |
-| `join BASKET` | Moves all of a parked basket into this one. |
-| `split [N*]CODE ...` | Moves those items to a new basket, and parks that. |
+| `join BASKET` | Moves all of a parked basket into this one, and adds their discounts. |
+| `split [N*]CODE ...` | Moves those items to a new basket, and parks that. The discount stays here. |
 | `close [AMOUNT]` | Finishes the sale, and prints the receipt. With an amount, only if that's the total. |
 
 A reply's last line starts with `ok` or `refused`, and `ok` means that the change is on the disk. A
@@ -56,6 +57,11 @@ All of a basket's units of a product and of the rest of its mix, loose or in cas
 That picks the price from the product's own rows. Upgrade every till before you use either column,
 since older versions ignore `mix`, refuse a list that has a case, and take a basket with an
 unpacking for a damaged one.
+
+A discount can't be more than the goods cost when it's typed. It comes off after case prices, on a
+`DISCOUNT` line above `TOTAL`, and if the goods later cost less, only that much comes off. Upgrade
+every till before you give one, since older versions take a basket or a receipt that has ever had a
+discount for a damaged one.
 
 Tills that run as different users need a common group, and umask 002. A supervisor has to be in that
 group, or be root, and may have any umask. Only local disks have been tested, and not NFS or SMB.
@@ -78,9 +84,16 @@ disk holds after a crash, or what another process does meanwhile.
 
 - **Prices.** A bill has a line for each product and each kind of case. A unit is at the lowest
   price that the count of its product and its mix, loose or in cases, has earned. A case costs
-  exactly what its units do, and the total is the exact sum. Under one price list, two baskets with
-  the same goods have the same total, and a joined basket's total is never more than the two totals.
-  Parsing the list, the `case price` mark and a scan's reply are only tested.
+  exactly what its units do, and the total is the exact sum less any discount. Under one price list,
+  two baskets with the same goods and discount have the same total, and a joined basket's total is
+  never more than the two totals, after discounts too. Parsing the list, the `case price` mark and a
+  scan's reply are only tested.
+- **Discounts.** A bill takes off the whole discount, or what the goods cost if that's less. Its
+  total is exactly its lines less what came off, and is never below R$ 0,00. `discount` succeeds
+  only for an amount that the goods cover, at the prices that it has just read, and not until its
+  line has been synced. Scans, voids and unpacking leave a basket's discount as it is. Reading the
+  amount, the words of the replies, and that totals other than `close`'s are printed with the
+  basket's discount are only tested.
 - **Unpacking.** `unpack` swaps just the cases that were asked for, for just the units that the list
   it has read gives, and the total under that list stays the same. It saves one line, and doesn't
   succeed until that has been synced. When it's refused, and with what words, is only tested.
@@ -92,12 +105,13 @@ disk holds after a crash, or what another process does meanwhile.
   exactly what has already been saved for the new one. When the other basket is settled, by the till
   or by recovery, it's parked with its items exactly when the journal of the basket in hand says
   that they aren't there, and otherwise it's removed. So the two have the same items between them,
-  whether or not that journal has the deciding line. Recovery settles every tied basket in the
-  folder's listing before it parks or files away the dead till's. That a crash leaves the journal
-  with or without that line, and the other basket under its tied name, is only tested.
-- **Closing.** `close` saves the bill of the basket in hand, at the prices that it has just read,
-  and its reply is made from that same bill. `close AMOUNT` saves nothing unless that's the total.
-  Reading the amount and laying out the receipt are only tested.
+  whether or not that journal has the deciding line. The same goes for their discounts, which a join
+  adds and a split leaves in the basket in hand. Recovery settles every tied basket in the folder's
+  listing before it parks or files away the dead till's. That a crash leaves the journal with or
+  without that line, and the other basket under its tied name, is only tested.
+- **Closing.** `close` saves the bill of the basket in hand, with its discount and at the prices
+  that it has just read, and its reply is made from that same bill. `close AMOUNT` saves nothing
+  unless that's the total. Reading the amount and laying out the receipt are only tested.
 - **Closing once.** A basket that's closed, or joined into another, refuses every further event. A
   basket isn't resumed or joined if its file was found in finished/, and `close` succeeds only by
   creating that file where there was none. Recovery replaces one only with the bytes that it has
@@ -124,10 +138,12 @@ ended is filed away.
   back, and generated ones of up to ten steps. `test/kills.py` kills four real tills 240 times.
 - **An unpacking happens wholly or not at all, and a confirmed one is never lost.** The simulation
   kills a till before each of its file operations, cuts the power and fails the disk.
+- **A confirmed discount survives a crash, and is never doubled.** The simulation does the same
+  during a `discount`, and during a join, a split and a close of baskets that have one.
 - **One till has a basket, and one closes it.** Tills and supervisors race in simulation, a claim is
   stalled before each of its file operations, and `test/run.sh` uses the kernel's own locks.
 - **Damaged files and old copies are refused,** apart from the case that's proved above.
 - **What a supervisor recovers stays the tills' to use.** Owners and modes are compared on a
   simulated disk, and no test runs as a second real user.
 - Reading commands, saying `ok` only after the other commands have saved, `list` and `show`. Whole
-  sales, with cases, mixes and unpacking, are compared with a model of the shelf prices.
+  sales, with cases, mixes, unpacking and discounts, are compared with a model of the shelf prices.
