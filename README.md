@@ -84,43 +84,50 @@ disk holds after a crash, or what another process does meanwhile.
 
 - **Prices.** A bill has a line for each product and each kind of case. A unit is at the lowest
   price that the count of its product and its mix, loose or in cases, has earned. A case costs
-  exactly what its units do, and the total is the exact sum less any discount. Under one price list,
-  two baskets with the same goods and discount have the same total, and a joined basket's total is
-  never more than the two totals, after discounts too. Parsing the list, the `case price` mark and a
-  scan's reply are only tested.
+  exactly what its units do. Under one price list, two baskets with the same goods and discount have
+  the same total, and a joined basket never costs more than the two did apart, after discounts too.
 - **Discounts.** A bill takes off the whole discount, or what the goods cost if that's less. Its
-  total is exactly its lines less what came off, and is never below R$ 0,00. `discount` succeeds
-  only for an amount that the goods cover, at the prices that it has just read, and not until its
-  line has been synced. Scans, voids and unpacking leave a basket's discount as it is. Reading the
-  amount, the words of the replies, and that totals other than `close`'s are printed with the
-  basket's discount are only tested.
-- **Unpacking.** `unpack` swaps just the cases that were asked for, for just the units that the list
-  it has read gives, and the total under that list stays the same. It saves one line, and doesn't
-  succeed until that has been synced. When it's refused, and with what words, is only tested.
+  total is exactly its lines less what came off, and is never below R$ 0,00. Scans, voids and
+  unpacking leave the discount as it is. `discount` succeeds only if the goods cost at least that
+  much, by the price list that the till last read. That it reads the list again first is neither
+  proved nor tested.
 - **Scans.** A scan or a void changes just its own product's count, by just the quantity that was
-  asked for, and doesn't succeed until its line has been written and synced. A basket that's
-  resumed, joined or recovered is the replay of all that was read from its file, and recovery's new
-  copy has every line of that replay. That a line replays as the same event is only tested.
-- **Joins and splits.** The basket in hand gains exactly what was read from the parked one, or loses
-  exactly what has already been saved for the new one. When the other basket is settled, by the till
-  or by recovery, it's parked with its items exactly when the journal of the basket in hand says
-  that they aren't there, and otherwise it's removed. So the two have the same items between them,
-  whether or not that journal has the deciding line. The same goes for their discounts, which a join
-  adds and a split leaves in the basket in hand. Recovery settles every tied basket in the folder's
-  listing before it parks or files away the dead till's. That a crash leaves the journal with or
-  without that line, and the other basket under its tied name, is only tested.
+  asked for.
+- **Unpacking.** `unpack` swaps just the cases that were asked for, for just the units that they
+  hold, and the total stays the same. Both go by the price list that the till last read.
+- **Saving.** A scan, a void, an unpacking or a discount doesn't succeed until its line has been
+  written to the basket's journal and synced. An unpacking is a single line.
+- **Joins and splits.** In a join, the basket in hand gains exactly the parked one's items and
+  discount. In a split, it loses exactly the items that were saved for the new one, and keeps its
+  discount. That these are the basket or the items that the operator named is only tested.
+- **Finishing or undoing a join or a split.** The till, or recovery, removes the other basket if the
+  journal of the basket in hand has its items, and parks it otherwise. So the two have the same
+  items and discounts between them either way. Recovery does this for every unfinished join or
+  split that it finds, before it parks or files away the dead till's basket. That it finds them all
+  after a crash is only tested.
 - **Closing.** `close` saves the bill of the basket in hand, with its discount and at the prices
   that it has just read, and its reply is made from that same bill. `close AMOUNT` saves nothing
-  unless that's the total. Reading the amount and laying out the receipt are only tested.
-- **Closing once.** A basket that's closed, or joined into another, refuses every further event. A
-  basket isn't resumed or joined if its file was found in finished/, and `close` succeeds only by
-  creating that file where there was none. Recovery replaces one only with the bytes that it has
-  just read from it. This stops holding if someone deletes that file and puts an old copy back.
-- **Locks.** A basket's file is locked before it's claimed or recovered, and is then seen to have
-  the basket's name still. A new one is locked before it gets its name. That this keeps other
-  processes out is only tested.
+  unless that's the total.
+- **Closing once.** A basket that's closed, or joined into another, can't be changed again. `close`
+  succeeds only by creating the basket's file in finished/ where there was none, and recovery never
+  changes what such a file holds. A basket isn't resumed or joined if that file is found, but finding
+  it is only tested. If someone deletes it and puts an old copy back, the basket can be closed again.
+- **Locks.** A basket's file is locked before it's claimed or recovered, and is then checked to have
+  the basket's name still. A new one is locked before it gets its name. That the lock is kept from
+  then on, and keeps other processes out, is only tested.
 - **Stopping.** However its input ends, a till doesn't stop with a basket in hand unless a file or
   its output has failed. That it parks the basket is only tested.
+
+These rules rely on four jobs that are only tested:
+
+- **Reading** what's typed, and the price list.
+- **Rebuilding a basket from its journal.** It's proved that resuming, joining and recovery hand the
+  whole file to that job, and that recovery keeps every line that it accepts. It isn't proved that
+  it accepts every good line, or reads each as the change that was saved.
+- **Printing** replies, bills and receipts, with their amounts and the `case price` mark. Only
+  `close` is proved to take the total that it prints from the basket's own items and discount.
+- **Accepting a valid request.** Most of the proofs say what a request does if it succeeds, and not
+  when it's refused.
 
 ## What's checked at run time
 
