@@ -83,3 +83,68 @@ These aren't named anywhere, and could be what's wanted:
    `1 product priced`, and 10 sells at R$ 30,00 in place of R$ 3,00.
 8. **Should one basket's file be refused under another's name?** As in bug 1, but with both parked,
    `cp baskets/2-1.parked baskets/1-1.parked` leaves both listed at R$ 6,45, and the milk is gone.
+
+## 2027-01-07, a second review, at d79ca9d
+
+The code is the same as above, so those two bugs still stand. The examples use the same list.
+
+### What was tried
+- Disk errors in the built program, injected by `strace`: 832 runs of a sale with an unpacking,
+  discounts, a join, a split and a close, each failing at another system call. Then 2,517 failures
+  in `recover`, over the 21 states that those left. No confirmed change was lost, and nothing was
+  doubled. Writes that were cut short by a file size limit were recovered too.
+- A real terminal: hanging up, Ctrl-C, Ctrl-D, Ctrl-S and SIGTERM with a line half typed, a
+  suspended till, and a receipt of 5,000 lines.
+- A supervisor's umask, odd folder and till names, sizes/ or finished/ taken away, odd numbers and
+  repeated columns in a list, and every Unicode character in names, through to a saved receipt.
+- 10,000 sales at one till, whose memory and open files stayed level. With its serial number then
+  deleted, and 1,000 baskets parked, `new` took 2 s and reused no id.
+
+Power cuts and a second user still weren't tried. In the trace of one sale, every write and rename
+was synced before its `ok`.
+
+### Bugs
+Neither loses goods or changes what's charged.
+
+**1. The first `prices` shuts out tills of other users, unless the supervisor's umask allows them.**
+- Input: with no store yet, run `(umask 077; baskets prices list.csv)`.
+- Right answer: a store that the tills' group can use. README.md says that a supervisor "may have
+  any umask", and that the first `prices` sets up the folder.
+- What it did: it said `3 products priced`, and left the folder at mode 700 and prices.csv at 600.
+  Under the usual umask of 022, the folder is 755, so the group can't make baskets/ in it. In a
+  folder that was made beforehand with mode 2775, umask 077 still left prices.csv at 600. Running
+  `prices` again under umask 002 mended none of these.
+- Likewise, `recover` under umask 022, in a store without sizes/, made that folder with mode 755.
+- The modes were seen with `stat`. No till was run as another user.
+
+**2. `list` gives a closed basket a total that isn't its receipt's.**
+- Input: `new`, `5*10`, `close`, with the till killed just after the receipt reaches finished/, as
+  by `strace -f -e inject=unlinkat:signal=KILL:when=2`. Raise Leite to 6,00, and run `list`.
+- Right answer: R$ 27,45, or no total and a word that it's closed or being closed. The sale is
+  final at that amount, and NOTES.md says that a receipt never changes.
+- What it did: `1-1  abandoned by till 1  1 product, R$ 30,00`, just as for an unpaid basket.
+  `recover 1-1` then said `1-1 had been closed`, with `TOTAL R$ 27,45`. The same happened when the
+  sync of the `close` failed.
+
+### For the owner to decide
+Each was reproduced. NOTES.md names the first four, wholly or in part.
+
+1. **Is `last change` enough for the operator to know where to go on?** Scan `10` three times, with
+   a disk error in the third, so that two are confirmed. Recovery keeps two if the write failed, and
+   three if the sync did. Both say `last change: scanned 1*10`, and only the total differs. Unless
+   the operator checks the count, the shopkeeper may pay for a milk too many or too few.
+2. **Should damage to one basket of an unfinished join strand the other?** With 2-1 being joined
+   into 1-1 and either file damaged, `recover` refuses both. If a damaged 1-1 is then removed, the
+   intact 2-1 still says `recover 1-1`, and that says `there's no basket 1-1`.
+3. **Should a split warn that it leaves a discount unused?** `5*10`, `discount 5`, `split 5*10`
+   turns R$ 22,45 into R$ 0,00 and R$ 27,45, and neither receipt mentions the discount.
+4. **Should SIGTERM park a till whose screen is paused?** After Ctrl-S and a scan, the till still
+   held its basket 20 s after SIGTERM, and parked it only at Ctrl-Q.
+5. **Should input that ends in the middle of a line be obeyed?** With R$ 29,60 in the basket,
+   `close 27,45` is refused. But if a pipe ends after its `close `, the sale is closed for good. A
+   terminal that hangs up there parks the basket. Likewise, a price list that's cut off at
+   `10;;12;4` is accepted, and sells at 4,00 in place of 4,99.
+6. **Should two mixes that look the same be one?** `maçã` with its accents composed on one row, and
+   as combining marks on another, made two mixes: R$ 20,10 in place of R$ 17,70.
+7. **Should one unreadable file stop `list`?** A read error on one basket made it exit with 3, and
+   list none of the others.
