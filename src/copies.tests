@@ -1,6 +1,9 @@
 // Copies one basket's file over another's, as `cp` would.
-import server/scenarios { read_file, write_file }
-import ./shop { ask, baskets, start_till, till, with_shop }
+import crc
+import sim
+import server/scenarios { read_file, remove_file, write_file }
+import ./mishaps { is_confirmed, most_file_operations, stop }
+import ./shop { ask, baskets, refused, run_till, start_till, till, with_shop }
 
 with scenarios
 
@@ -35,5 +38,148 @@ test "a parked basket isn't listed with the goods of a file that was copied over
       2-1  parked  1 product, R$ 6,45
 
       """
+  })
+}
+
+table Scan | line: Str | saved: Str {
+  milk     | "5*10"    | `{"scanned":["10",5]}`
+  salt     | "3*30"    | `{"scanned":["30",3]}`
+}
+
+// With so few kinds of scan, two files often have the same size, or one begins with the other.
+type Scans = List<Scan> where it.size <= 3
+
+// An old basket is one that was parked by a version from before files had labels.
+data Cart { scans: Scans, is_old: Bool }
+
+// Parks a till's first basket, and returns what its file holds.
+fn Cart.park(self, name: Str) -> Text {
+  path = "shop/baskets/{name}-1.parked"
+  if @is_old {
+    var contents = "", checksum: u32 = 0
+    for scan in @scans {
+      checksum = crc.crc32c(checksum, scan.saved)
+      contents.add("{checksum.hex(8)} {scan.saved}\n")
+    }
+
+    write_file(path, contents)
+    write_file("shop/sizes/{name}-1", "{contents.size}\n")
+  } else {
+    _ = till(name, "new, {@scans.map(scan => scan.line).join(", ")}")
+  }
+
+  contents_of(path)
+}
+
+// Tries every way to get at the goods in 1-1's file.
+fn check_is_refused(path: Str) {
+  before = contents_of(path)
+  shown = baskets("show 1-1")
+  reason = shown.stderr.trim().trim_prefix("baskets: ")
+  expect shown == refused(reason) and reason.starts_with("the file of 1-1 ")
+  expect baskets("list").stdout.lines()[0].ends_with(reason)
+  if path == parked {
+    expect run_till("3", "resume 1-1, new, join 1-1").stdout.count("refused: {reason}\n") == 2
+  } else {
+    expect baskets("recover 1-1") == refused(reason)
+  }
+
+  expect read_file(path) == before
+}
+
+type Whereabouts = parked | open | abandoned
+
+test "no basket is sold with the goods of a file that was copied over its own" (
+  own: Cart,
+  other: Cart,
+  whereabouts: Whereabouts,
+  is_replaced: Bool,
+) {
+  with_shop(() => {
+    copied = other.park("2")
+    _ = own.park("1")
+    process = start_till("1")
+    expect ask(process, "resume 1-1").starts_with("ok")
+    match whereabouts {
+      :parked => expect ask(process, "park") == "ok parked 1-1"
+      :abandoned => stop(process)
+      :open => {}
+    }
+
+    path = if whereabouts is :parked { parked } else { opened }
+    if is_replaced { remove_file(path) }
+    write_file(path, copied)
+    if whereabouts is :open {
+      expect not is_confirmed(process, "close") and process.exit_code() == 3
+    }
+
+    expect read_file(path) == copied
+    check_is_refused(path)
+    _ = till("2", "resume 2-1, close")
+  })
+}
+
+test "nor is a dead till's basket that was never parked" (other: Cart) {
+  with_shop(() => {
+    copied = other.park("2")
+    process = start_till("1")
+    for line in ["new", "5*10"] { expect ask(process, line).starts_with("ok") }
+    stop(process)
+    write_file(opened, copied)
+    check_is_refused(opened)
+  })
+}
+
+test "nor is an old basket that's still parked, if anything tells the files apart" (
+  scans: Scans,
+  other: Cart,
+) {
+  // All that the old version kept about a file was its size.
+  if other.is_old and other.scans.size == scans.size { return }
+  with_shop(() => {
+    _ = Cart { scans, is_old: true }.park("1")
+    write_file(parked, other.park("2"))
+    check_is_refused(parked)
+  })
+}
+
+test "a file that's copied in the middle of a scan stops the till before the next one" {
+  operation = each(1..=most_file_operations)
+  with_shop(() => {
+    copied = Cart { scans: [:salt], is_old: false }.park("2")
+    process = start_till("1")
+    for line in ["new", "5*10"] { expect ask(process, line).starts_with("ok") }
+    (was_confirmed, some(_)) = sim.pause_at_file_operation(
+      operation,
+      1m,
+      () => is_confirmed(process, "10"),
+      _ => write_file(opened, copied),
+    ) else return
+
+    if was_confirmed { expect not is_confirmed(process, "10") }
+    expect process.exit_code() == 3
+    check_is_refused(opened)
+  })
+}
+
+test "a close that's confirmed has its own receipt, at whatever moment a file is copied" {
+  operation = each(1..=most_file_operations)
+  with_shop(() => {
+    copied = Cart { scans: [:salt], is_old: false }.park("2")
+    process = start_till("1")
+    for line in ["new", "5*10"] { expect ask(process, line).starts_with("ok") }
+    (was_confirmed, _) = sim.pause_at_file_operation(
+      operation,
+      1m,
+      () => is_confirmed(process, "close"),
+      _ => write_file(opened, copied),
+    )
+
+    if was_confirmed {
+      expect baskets("show 1-1").stdout.ends_with("TOTAL R$ 27,45\n")
+    } else {
+      expect process.exit_code() == 3
+      check_is_refused(opened)
+    }
   })
 }
