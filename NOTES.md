@@ -22,6 +22,8 @@
 9. A total is exactly the bill's lines less its `DISCOUNT`, and is never below R$ 0,00.
 10. A discount that the till confirmed survives a crash. After one in the middle of a join, it's in
     exactly one basket, with the items.
+11. A basket is never sold with another's goods because that one's file was copied over it. The
+    copies that nothing can reveal are under Limits.
 
 ## Other rules
 ### Prices, cases and mixes
@@ -85,6 +87,8 @@
   removes one.
 - A till whose open file is overwritten, replaced or removed stops at its next request, as at a disk
   error, and an older copy is then refused.
+- Another basket's file that's copied over a parked, open or finished one is refused, naming the
+  basket, and left untouched.
 - A till that finds its basket already in finished/ when it closes stops, as at a disk error.
 - A join or a split is refused if the basket in hand has already taken in, or split off, that id.
 - An empty basket can be closed, for R$ 0,00. That's how to get rid of one.
@@ -94,6 +98,14 @@
 ### Limits
 - There's no repair command. A basket's file that's restored from a backup, or cut short, is refused
   and never removed or repaired, so a person has to choose which copy is right.
+- A basket from an older version gets its label when it's next resumed, and an old receipt never
+  does. Until then, another unlabeled file can be copied over it unnoticed: one of the same size if
+  it's parked, or any that isn't too short otherwise. Removing a basket's file in sizes/ also lets an
+  unlabeled file pass for its own.
+- A label has only the id. Another store's file for the same id is accepted if it begins with all
+  that this basket had at its last park, join or split.
+- A till compares its file's size, label and last line, so it misses an edit in place that keeps
+  those. That file is refused as damaged when it's next read.
 - There's no list of closed baskets outside the folder. A basket can be closed again if the whole
   folder is rolled back, or if its receipt is deleted from finished/ and an old copy is put back.
 - If the end of a dead till's file is damaged, scans, voids, unpackings and discounts since the last

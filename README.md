@@ -63,6 +63,10 @@ A discount can't be more than the goods cost when it's typed. It comes off after
 every till before you give one, since older versions take a basket or a receipt that has ever had a
 discount for a damaged one.
 
+Stores, baskets and receipts from older versions still open. But upgrade the tills and supervisors
+together, since versions from before journals had labels refuse, as damaged, a basket that this one
+has started, resumed or recovered.
+
 Tills that run as different users need a common group, and umask 002. A supervisor has to be in that
 group, or be root, and may have any umask. Only local disks have been tested, and not NFS or SMB.
 
@@ -75,7 +79,9 @@ split happens at one line in one journal, and recovery makes the other basket ag
 
 An old copy of a journal, or one that has lost its last lines, still has good checksums. So before a
 basket is used, it's compared with the rest of the folder ([src/traces.stet](src/traces.stet)):
-finished/, any second file, and the size that was noted in sizes/ at its last park, join or split.
+finished/, any second file, and the size and checksum that were noted in sizes/ when it was started,
+or at its last park, join or split. A journal also has a label with its basket's id, so it's refused
+under any other basket's name.
 
 ## What's proved
 
@@ -131,10 +137,11 @@ These rules rely on four jobs that are only tested:
 
 ## What's checked at run time
 
-Whenever a journal is read, its checksums are checked, and that it isn't an old copy or cut short,
-within the limits in [NOTES.md](NOTES.md). Before each request, a till checks that its basket's name
-still leads to its own file, at the size that it left. It's also checked that only a basket that has
-ended is filed away.
+Whenever a journal is read, its checksums are checked, and that it isn't another basket's, an old
+copy or cut short, within the limits in [NOTES.md](NOTES.md). Before each request, and before it
+saves a receipt, a till checks that its basket's name still leads to its own file, with the size, the
+label and the last line that it left. It's also checked that only a basket that has ended is filed
+away.
 
 ## What's only tested
 
@@ -150,6 +157,8 @@ ended is filed away.
 - **One till has a basket, and one closes it.** Tills and supervisors race in simulation, a claim is
   stalled before each of its file operations, and `test/run.sh` uses the kernel's own locks.
 - **Damaged files and old copies are refused,** apart from the case that's proved above.
+- **Another basket's file is refused.** Generated baskets, with and without labels, are copied over
+  parked, open and abandoned ones. One is also copied at each file operation of a scan and a close.
 - **What a supervisor recovers stays the tills' to use.** Owners and modes are compared on a
   simulated disk, and no test runs as a second real user.
 - Reading commands, saying `ok` only after the other commands have saved, `list` and `show`. Whole

@@ -1,8 +1,8 @@
 // Copies one basket's file over another's, as `cp` would.
 import crc
 import sim
-import server/scenarios { read_file, remove_file, write_file }
-import ./mishaps { is_confirmed, most_file_operations, stop }
+import server/scenarios { power_loss, read_file, remove_file, run_command, write_file }
+import ./mishaps { is_confirmed, most_file_operations, recover_all, stop }
 import ./shop { ask, baskets, refused, run_till, start_till, till, with_shop }
 
 with scenarios
@@ -181,5 +181,81 @@ test "a close that's confirmed has its own receipt, at whatever moment a file is
       expect process.exit_code() == 3
       check_is_refused(opened)
     }
+  })
+}
+
+test "the file of another store's basket is refused, though it has the same id" {
+  with_shop(() => {
+    expect run_command("--store branch prices list.csv").exit_code == 0
+    expect run_command("--store branch till 1", input: "new\n3*30\n").exit_code == 0
+    process = start_till("1")
+    for line in ["new", "5*10"] { expect ask(process, line).starts_with("ok") }
+    path = each(parked, opened)
+    if path == parked { expect ask(process, "park") == "ok parked 1-1" }
+    write_file(path, contents_of("branch/baskets/1-1.parked"))
+    if path == opened {
+      expect not is_confirmed(process, "park") and process.exit_code() == 3
+    }
+
+    check_is_refused(path)
+  })
+}
+
+test "a receipt that's copied over another isn't shown as that one" {
+  with_shop(() => {
+    _ = till("1", "new, 5*10, close, new, 3*30, close")
+    write_file("shop/finished/1-1", contents_of("shop/finished/1-2"))
+    expect baskets("show 1-1") == refused("the file of 1-1 belongs to another basket")
+  })
+}
+
+test "old baskets are resumed, joined and closed, with or without their sizes" {
+  with_shop(() => {
+    _ = Cart { scans: [:milk], is_old: true }.park("1")
+    _ = Cart { scans: [:salt], is_old: true }.park("2")
+    if each(false, true) {
+      for id in ["1-1", "2-1"] { remove_file("shop/sizes/{id}") }
+    }
+
+    _ = till("3", "resume 1-1, park, resume 1-1, join 2-1, close 33,90")
+    expect baskets("show 1-1").stdout.ends_with("TOTAL R$ 33,90\n")
+    expect baskets("show 2-1").stdout == "2-1 was joined into 1-1\n"
+  })
+}
+
+test "whatever fails while an old basket gets its label, it keeps its goods" {
+  with_shop(() => {
+    _ = Cart { scans: [:milk], is_old: true }.park("1")
+    process = start_till("1")
+    expect ask(process, "help") == "ok"
+    _ = simulate(() => is_confirmed(process, "resume 1-1"))
+    stop(process)
+    if each(false, true) { power_loss() }
+    recover_all()
+    _ = till("2", "resume 1-1, close 27,45")
+  })
+}
+
+test "a label isn't a change to the basket" {
+  with_shop(() => {
+    _ = Cart { scans: [:milk], is_old: true }.park("1")
+    (line, id, change) = each(("resume 1-1", "1-1", "scanned 5*10"), ("new", "1-2", "none"))
+    process = start_till("1")
+    expect ask(process, line).starts_with("ok")
+    stop(process)
+    expect baskets("recover {id}").stdout.ends_with("last change: {change}\n")
+  })
+}
+
+test "an old receipt is still shown" {
+  with_shop(() => {
+    lines = [
+      `c6ced7dd {"scanned":["30",1]}`,
+      `cd379a18 {"took_in":["1-1",{"counts":{"30":1}}]}`,
+      `70889325 {"closed":{"lines":[{"code":"30","name":"Sal","quantity":2,"unit_price":2.15,`
+        + `"is_case_price":false,"amount":4.30}],"total":4.30}}`,
+    ]
+    write_file("shop/finished/1-2", "{lines.join("\n")}\n")
+    expect baskets("show 1-2").stdout == "1-2 is closed\n30  Sal  2 x  2,15  4,30\nTOTAL R$ 4,30\n"
   })
 }

@@ -178,13 +178,14 @@ test "a join whose discounts can't be added leaves both baskets as they were" {
   })
 }
 
-test "a sale with no discount is saved as it was before there were any" {
+test "a sale with no discount has the events that it had before there were any" {
   with_first_list(() => {
     _ = till("1", "new, 30, park, new, 30, join 1-1, close")
     expect (read_file("shop/finished/1-2") else "").lines() == [
-      `c6ced7dd {"scanned":["30",1]}`,
-      `cd379a18 {"took_in":["1-1",{"counts":{"30":1}}]}`,
-      `70889325 {"closed":{"lines":[{"code":"30","name":"Sal","quantity":2,"unit_price":2.15,`
+      "7d4e0be4 basket 1-2",
+      `1bdee68c {"scanned":["30",1]}`,
+      `079183d4 {"took_in":["1-1",{"counts":{"30":1}}]}`,
+      `487ae8f6 {"closed":{"lines":[{"code":"30","name":"Sal","quantity":2,"unit_price":2.15,`
         + `"is_case_price":false,"amount":4.30}],"total":4.30}}`,
     ]
     expect baskets("show 1-2").stdout == "1-2 is closed\n30  Sal  2 x  2,15  4,30\nTOTAL R$ 4,30\n"

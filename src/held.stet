@@ -5,7 +5,7 @@ import file_details
 import io
 import ./basket { Event }
 import ./items { Code, Items }
-import ./journal { Journal }
+import ./journal { Journal, Mark }
 import ./names { BasketId, Entry, Place, TillName }
 import ./prices { Price }
 import ./refusal { Refused }
@@ -29,9 +29,11 @@ pub fn Held.create(store: Store, till: TillName, place: Place) -> Held {
 
   entry = Entry { id: store.next_id(till), place }
   draft = store.draft_path(Str(till))
-  file = write_locked(draft, [], replacing: none)
+  var started = Journal.new(entry.id)
+  file = write_locked(draft, started.add_label(), replacing: none)
+  store.note_size(entry.id, started)  // Otherwise a file with no label could pass for this one.
   io.rename_new(draft, store.path_of(entry))
-  Held { store, entry, journal: Journal.new(), file }
+  Held { store, entry, journal: started, file }
 }
 
 pub fn Held.resume(store: Store, id: BasketId, till: TillName) -> Held {
@@ -39,12 +41,20 @@ pub fn Held.resume(store: Store, id: BasketId, till: TillName) -> Held {
   claim before Held.move_to(_, _) { Held.lock_parked returned _ }
   claim if succeeds {
     any Held.lock_parked(_, locked) returned parked {
-      locked == id and identical(result.journal, parked.journal)
+      locked == id and identical(result.journal.basket, parked.journal.basket)
     }
   }
 
   var held = Held.lock_parked(store, id)
   held.move_to(:open(till))
+
+  // This waits until the file is open, since a parked one mustn't have a torn line.
+  if held.journal.label is none {
+    line = held.journal.add_label()
+    held.save_line(line)
+    held.note_size()
+  }
+
   held
 }
 
@@ -58,14 +68,14 @@ pub fn Held.take_over(store: Store, entry: Entry) -> Held {
   // The basket is all that the file adds up to, and its new copy has every line of that.
   claim if succeeds {
     any io.File.read_all(_, _) returned contents {
-      any journal.replay(input) returned replayed {
-        input == contents and identical(result.journal, replayed)
+      any journal.replay(input, owner) returned replayed {
+        input == contents and owner == entry.id and identical(result.journal, replayed)
       }
     }
   }
 
   claim before write_locked(_, copied, _) {
-    any journal.replay(input) returned replayed {
+    any journal.replay(input, _) returned replayed {
       replayed.size <= input.size and copied == input[..replayed.size]
     }
   }
@@ -73,8 +83,8 @@ pub fn Held.take_over(store: Store, entry: Entry) -> Held {
   path = store.path_of(entry)
   abandoned = lock_named(path) else fail store.explain_absence(entry.id)
   contents = abandoned.read_all()
-  replayed = journal.replay(contents) catch damage { fail damage.refusal(entry.id) }
-  check_is_latest(store, entry, contents[..replayed.size])
+  replayed = journal.replay(contents, entry.id) catch damage { fail damage.refusal(entry.id) }
+  check_is_latest(store, entry, contents, replayed)
 
   // After a failed sync, a line can be read that will never reach the disk. Only a new copy makes
   // it safe to act on.
@@ -91,8 +101,8 @@ pub fn Held.lock_parked(store: Store, id: BasketId) -> Held {
   // The basket is all that the file adds up to.
   claim if succeeds {
     any io.File.read_all(_, _) returned contents {
-      any journal.replay_whole(input) returned replayed {
-        input == contents and identical(result.journal, replayed)
+      any journal.replay_whole(input, owner) returned replayed {
+        input == contents and owner == id and identical(result.journal, replayed)
       }
     }
   }
@@ -106,8 +116,8 @@ pub fn Held.lock_parked(store: Store, id: BasketId) -> Held {
   entry = Entry { id, place: :parked }
   file = lock_named(store.path_of(entry)) else fail store.explain_absence(id)
   contents = file.read_all()
-  replayed = journal.replay_whole(contents) catch damage { fail damage.refusal(id) }
-  check_is_latest(store, entry, contents)
+  replayed = journal.replay_whole(contents, id) catch damage { fail damage.refusal(id) }
+  check_is_latest(store, entry, contents, replayed)
 
   // This happens only if someone has moved a finished basket's file back.
   if replayed.basket.ending is not none { fail Refused { reason: "{id} is finished" } }
@@ -116,9 +126,9 @@ pub fn Held.lock_parked(store: Store, id: BasketId) -> Held {
 
 // A second file leaves baskets/ only after it has reached finished/, so in this order it's seen in
 // one of them.
-fn check_is_latest(store: Store, entry: Entry, contents: [u8]) {
+fn check_is_latest(store: Store, entry: Entry, contents: [u8], replayed: Journal) {
   traces.check_one_file(store.entries(), entry)
-  Traces.read(store, entry).check(store, contents)
+  Traces.read(store, entry).check(store, contents, replayed)
 }
 
 spec fn is_locked_at(path: Path) -> Bool {
@@ -167,17 +177,27 @@ fn write_locked(draft: Path, contents: [u8], replacing: Path?) -> io.File {
 }
 
 // Fails if the basket's name no longer leads to the file as this process left it. A lock doesn't
-// stop a person from restoring a backup over it.
+// stop a person from copying another file over it.
 pub fn Held.check_is_in_place(self) {
-  path = @store.path_of(@entry)
-  if io.stat(path) is some(named)
-      and named.is_same_file(@file.stat())
-      and named.size == @journal.size {
-    return
-  }
-
+  if @is_in_place() { return }
   @note_size()  // Otherwise recovery would take an old copy for the latest.
-  fail io.error(path, :changed)
+  fail io.error(@store.path_of(@entry), :changed)
+}
+
+// It looks at just two lines, so that scans don't slow down as a basket grows. The last line's
+// checksum covers all the others, but that line may have been added just after a copy.
+fn Held.is_in_place(self) -> Bool {
+  io.stat(@store.path_of(@entry)) is some(named)
+    and named.is_same_file(@file.stat())
+    and named.size == @journal.size
+    and @still_has(@journal.label)
+    and @still_has(@journal.last_line)
+}
+
+fn Held.still_has(self, line: Mark?) -> Bool {
+  mark = line else return true
+  checksum = mark.checksum.hex(8)
+  @file.read_exact(mark.at, checksum.size) == checksum.bytes
 }
 
 pub fn Held.items(self) -> read Items { @journal.basket.items }
@@ -210,6 +230,10 @@ pub fn Held.commit(edit self, event: Event) {
   }
 
   line = @journal.record(event) catch refusal { fail Refused { reason: refusal.message() } }
+  @save_line(line)
+}
+
+fn Held.save_line(self, line: Str) {
   {
     @file.add(line)
     @file.sync()
@@ -235,7 +259,7 @@ pub fn Held.park(take self) {
 
 // From now on, a file that lacks any of the journal's lines so far is refused.
 pub fn Held.note_size(self) {
-  @store.note_size(@entry.id, @journal.size)
+  @store.note_size(@entry.id, @journal)
   @share_with_tills(@store.size_path(@entry.id))
 }
 
@@ -264,7 +288,11 @@ pub fn Held.file_away(take self) {
 
   claim never uses files except [files.read, io.save_new, Held.share_with_tills, Held.discard]
 
-  io.save_new(@store.finished_path(@entry.id), @file.read_all())
+  contents = @file.read_all()
+
+  // A file that was copied over this one during the request mustn't become its receipt.
+  if not @is_in_place() { fail io.error(@store.path_of(@entry), :changed) }
+  io.save_new(@store.finished_path(@entry.id), contents)
   @share_with_tills(@store.finished_path(@entry.id))
   @discard()
 }

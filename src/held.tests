@@ -16,7 +16,7 @@ test "a parked basket has its events, even after a power cut" {
   held.park()
 
   Disk.restart(each(0..10))
-  saved = journal.replay_whole(io.read("shop/baskets/3-1.parked"))
+  saved = journal.replay_whole(io.read("shop/baskets/3-1.parked"), "3-1")
   expect saved.basket.items.count("10") == 12
 }
 

@@ -1,8 +1,11 @@
-// The contents of a basket's file: a line for each event, with a checksum and then JSON.
+// The contents of a basket's file: a label that says whose it is, and a line of JSON for each
+// event.
 //
-//     5c0e6a1f {"scanned":["7891000100103",12]}
+//     1903841d basket 3-17
+//     16240370 {"scanned":["7891000100103",12]}
 //
-// Each checksum continues the one before, so a line that's missing or out of place shows too.
+// Each checksum continues the one before, so a line that's missing or out of place shows too. A
+// file from an older version has no label until it's resumed, so a label needn't be the first line.
 import crc
 import json
 import ./basket { Basket, Event }
@@ -11,59 +14,98 @@ import ./refusal { Refused }
 
 // What a file's first `size` bytes add up to.
 pub type Journal {
+  id: BasketId,
   pub readonly basket: Basket = Basket.new(),
   pub readonly last_event: Event? = none,
   pub readonly size: Size = 0,
-  checksum: u32 = 0,
+  pub readonly label: Mark? = none,
+  pub readonly last_line: Mark? = none,
 }
 
-pub data Damaged { line_number: Int }
+// Enough to tell whether a file still has a line: where it begins, and its checksum.
+pub data Mark { at: Size, checksum: u32 }
+
+pub data Damaged { line_number: Int, is_foreign: Bool = false }
 
 pub fn Damaged.refusal(self, id: BasketId) -> Refused {
+  if @is_foreign { return foreign_file(id) }
   Refused { reason: "the file of {id} is damaged at line {@line_number}" }
 }
 
-pub fn Journal.new() -> Journal { Journal {} }
+pub fn foreign_file(id: BasketId) -> Refused {
+  Refused { reason: "the file of {id} belongs to another basket" }
+}
+
+const label_prefix = "basket "
+
+pub fn Journal.new(id: BasketId) -> Journal { Journal { id } }
+
+// Returns the line to add to the file.
+pub fn Journal.add_label(edit self) -> Text {
+  claim identical(@basket, old @basket)
+
+  payload = "{label_prefix}{@id}"
+  line = @line_for(payload)
+  @advance(payload, line.size)
+  @label = @last_line
+  line
+}
 
 // Applies the event, and returns the line to add to the file.
 pub fn Journal.record(edit self, event: Event) -> Text {
   claim if succeeds { result.bytes.ends_with(" {json.encode(event)}\n") }
 
   payload = json.encode(event)
-  line = "{@checksum_with(payload).hex(8)} {payload}\n"
-  @advance(event, payload, line.size)
+  line = @line_for(payload)
+  @apply(event)
+  @advance(payload, line.size)
   line
 }
 
-fn Journal.checksum_with(self, payload: [u8]) -> u32 { crc.crc32c(@checksum, payload) }
+fn Journal.line_for(self, payload: Str) -> Text { "{@checksum_with(payload).hex(8)} {payload}\n" }
 
-fn Journal.advance(edit self, event: Event, payload: [u8], line_size: Size) {
-  @basket.apply(event)
-  @last_event = event
-  @size += line_size
-  @checksum = @checksum_with(payload)
+// It covers every line so far.
+pub fn Journal.checksum(self) -> u32 { @last_line?.checksum else 0 }
+
+fn Journal.checksum_with(self, payload: [u8]) -> u32 { crc.crc32c(@checksum(), payload) }
+
+// Whether a journal with this checksum could be made of these lines, which have been replayed.
+pub fn has_checksum(lines: [u8], checksum: u32) -> Bool {
+  (earlier, last) = lines.trim_end().cut_last('\n')
+  lines.is_empty() or (last else earlier).starts_with(checksum.hex(8))
 }
 
-// Replays a file. A crash can tear the line that was being added, so that line is left out, and the
-// result's `size` stops short of it. Any other flaw is damage.
-pub fn replay(contents: [u8]) -> Journal {
-  var journal = Journal.new(), line_number = 1
-  while contents[journal.size..].cut('\n') is (line, some(after)) {
-    if not journal.read_line(line) {
-      // A power cut can keep the end of a line, and leave zeros in place of an earlier part.
-      if after.is_empty() and line.has(0) { break }
-      fail Damaged { line_number }
-    }
+fn Journal.apply(edit self, event: Event) {
+  @basket.apply(event)
+  @last_event = event
+}
 
-    line_number += 1
+fn Journal.advance(edit self, payload: [u8], line_size: Size) {
+  @last_line = Mark { at: @size, checksum: @checksum_with(payload) }
+  @size += line_size
+}
+
+// Replays a basket's file. A crash can tear the line that was being added, so that line is left
+// out, and the result's `size` stops short of it. Any other flaw is damage, as is another basket's
+// label.
+pub fn replay(contents: [u8], id: BasketId) -> Journal {
+  var journal = Journal.new(id), line_number = 1
+  while contents[journal.size..].cut('\n') is (line, some(after)) {
+    match journal.read_line(line) {
+      :accepted => line_number += 1
+      // A power cut can keep the end of a line, and leave zeros in place of an earlier part.
+      :flawed if after.is_empty() and line.has(0) => break
+      :flawed => fail Damaged { line_number }
+      :foreign => fail Damaged { line_number, is_foreign: true }
+    }
   }
 
   journal
 }
 
 // Replays a file that nobody was adding to, and which therefore can't be torn.
-pub fn replay_whole(contents: [u8]) -> Journal {
-  journal = replay(contents)
+pub fn replay_whole(contents: [u8], id: BasketId) -> Journal {
+  journal = replay(contents, id)
   if journal.size < contents.size {
     fail Damaged { line_number: contents[..journal.size].count(byte => byte == '\n') + 1 }
   }
@@ -71,10 +113,19 @@ pub fn replay_whole(contents: [u8]) -> Journal {
   journal
 }
 
-fn Journal.read_line(edit self, line: [u8]) -> Bool {
-  (checksum, some(payload)) = line.cut(' ') else return false
-  if checksum != @checksum_with(payload).hex(8).bytes { return false }
-  event = json.decode_saved<Event>(payload) catch _ { return false }
-  @advance(event, payload, line.size + 1) catch _ { return false }
-  true
+type Verdict = accepted | flawed | foreign
+
+fn Journal.read_line(edit self, line: [u8]) -> Verdict {
+  (checksum, some(payload)) = line.cut(' ') else return :flawed
+  if checksum != @checksum_with(payload).hex(8).bytes { return :flawed }
+  if payload.strip_prefix(label_prefix) is some(owner) {
+    if owner != Str(@id).bytes { return :foreign }
+    _ = @add_label()
+    return :accepted
+  }
+
+  event = json.decode_saved<Event>(payload) catch _ { return :flawed }
+  @apply(event) catch _ { return :flawed }
+  @advance(payload, line.size + 1)
+  :accepted
 }

@@ -3,7 +3,7 @@ import sim
 import server/scenarios { HostProcess, becomes_true, main_host }
 import ./shop { baskets, with_shop }
 
-pub const most_file_operations = 80
+pub const most_file_operations = 100
 
 // Returns true if the till confirms the line, and false if it dies first.
 pub fn is_confirmed(process: HostProcess, line: Str) -> Bool {

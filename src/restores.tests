@@ -129,7 +129,7 @@ test "an old copy that's put over a parked basket is refused" {
   })
 }
 
-// Parks basket 1-1 twice, and returns the first lines of its file.
+// Parks basket 1-1 twice, and returns the first lines of its file, counting the label.
 fn first_lines(count: Int) -> Text {
   _ = till("1", "new, 5*10, park, resume 1-1, 20, 30")
   (read_file(parked) else "").lines()[..count].map(line => "{line}\n").join("")
@@ -137,7 +137,7 @@ fn first_lines(count: Int) -> Text {
 
 test "a parked basket that has lost whole lines is refused, and left as it is" {
   with_shop(() => {
-    kept = first_lines(each(0..3))
+    kept = first_lines(each(0..4))
     write_file(parked, kept)
     expect run_till("2", "resume 1-1").stdout == "refused: {cut_short}\n"
     expect baskets("list").stdout == "1-1  parked  {cut_short}\n"
@@ -149,7 +149,7 @@ test "a parked basket that has lost whole lines is refused, and left as it is" {
 
 test "an abandoned basket that has lost lines that it was parked with isn't recovered" {
   with_shop(() => {
-    kept = first_lines(2)
+    kept = first_lines(3)
     remove_file(parked)
     write_file("shop/baskets/1-1.open.2", kept + each("", "0badc0de {"\0".repeat(99)}"))
     expect baskets("recover 1-1") == refused(cut_short)
@@ -224,7 +224,7 @@ test "wherever a split is interrupted, goods aren't lost with the new basket's l
 
 test "a basket with no size on record is taken as it is" {
   with_shop(() => {
-    write_file(parked, first_lines(1))
+    write_file(parked, first_lines(2))
     write_file("shop/sizes/1-1", "many\n")
     expect run_till("2", "resume 1-1").stdout == "refused: sizes/1-1 is damaged\n"
     remove_file("shop/sizes/1-1")

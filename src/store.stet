@@ -3,12 +3,12 @@
 //     prices.csv        the price list
 //     baskets/          a journal for each basket, under a name that says who has it
 //     finished/         the journals of baskets that have ended
-//     sizes/3-17        the size of that basket's journal at its last park, join or split
+//     sizes/3-17        the size and checksum of that basket's journal, when they were last noted
 //     tills/3.lock      locked while till 3 is running
 //     tills/3.serial    the serial number of till 3's latest basket
 import io
 import ./basket { Ending }
-import ./journal
+import ./journal { Journal }
 import ./names { BasketId, Entry, TillName }
 import ./refusal { Refused }
 
@@ -60,16 +60,29 @@ fn read_number(path: Path) -> Size? {
 
 pub fn Store.size_path(self, id: BasketId) -> Path { "{@folder}/sizes/{id}" }
 
-// A journal only grows, so one that's shorter than this has lost lines, or is an old copy. Returns
-// none if the note is damaged.
-pub fn Store.noted_size(self, id: BasketId) -> Size? { read_number(@size_path(id)) }
+// A journal only grows, so a file that doesn't begin as was noted isn't the basket's latest. Older
+// versions noted no checksum.
+pub type Note = missing | damaged | noted(size: Size, checksum: u32?)
+
+pub fn Store.read_note(self, id: BasketId) -> Note {
+  saved = io.read(@size_path(id)) catch io.Error { reason: :missing, .. } { return :missing }
+  parse_note(saved) else :damaged
+}
+
+fn parse_note(saved: [u8]) -> Note? {
+  (digits, rest) = saved.trim().cut(' ')
+  size = try Size.of(try digits.to_int())
+  hex = rest else return :noted(size, none)
+  :noted(size, try u32.of(try hex.parse_digits(16)))
+}
 
 // That much of the journal has to be on the disk already. A store that an older version set up has
 // no sizes/ until a till signs in.
-pub fn Store.note_size(self, id: BasketId, size: Size) {
-  io.save(@size_path(id), "{size}\n") catch io.Error { reason: :missing, .. } {
+pub fn Store.note_size(self, id: BasketId, saved: Journal) {
+  note = "{saved.size} {saved.checksum().hex(8)}\n"
+  io.save(@size_path(id), note) catch io.Error { reason: :missing, .. } {
     io.make_folders("{@folder}/sizes")
-    io.save(@size_path(id), "{size}\n")
+    io.save(@size_path(id), note)
   }
 }
 
@@ -86,7 +99,7 @@ pub fn Store.read_finished(self, id: BasketId) -> List<u8>? {
 
 pub fn Store.find_finished(self, id: BasketId) -> Ending? {
   contents = try @read_finished(id)
-  replayed = journal.replay_whole(contents) catch damage { fail damage.refusal(id) }
+  replayed = journal.replay_whole(contents, id) catch damage { fail damage.refusal(id) }
   replayed.basket.ending else fail Refused { reason: "the file of {id} has been cut short" }
 }
 

@@ -83,7 +83,7 @@ test "a damaged basket isn't recovered, and is left as it is" {
     path = "shop/baskets/1-1.open.1"
     damaged = (read_file(path) else "").replace(",12]", ",13]")
     write_file(path, damaged)
-    expect baskets("recover 1-1") == refused("the file of 1-1 is damaged at line 1")
+    expect baskets("recover 1-1") == refused("the file of 1-1 is damaged at line 2")
     expect read_file(path) == damaged
   })
 }

@@ -89,14 +89,14 @@ fn is_locked(file: io.File) -> Bool {
 fn Sighting.replay(self, store: Store) -> Basket {
   is_parked = @entry.place is :parked
   replayed = (if is_parked {
-    journal.replay_whole(@contents)
+    journal.replay_whole(@contents, @entry.id)
   } else {
-    journal.replay(@contents)
+    journal.replay(@contents, @entry.id)
   }) catch damage {
     fail damage.refusal(@entry.id)
   }
 
-  @traces.check(store, @contents[..replayed.size])
+  @traces.check(store, @contents, replayed)
   replayed.basket
 }
 

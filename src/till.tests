@@ -101,7 +101,7 @@ test "a damaged basket is refused, and left as it is" {
     _ = till("1", "new, 12*10, 20")
     damaged = (read_file("shop/baskets/1-1.parked") else "").replace(",12]", ",13]")
     write_file("shop/baskets/1-1.parked", damaged)
-    expect run_till("2", "resume 1-1").stdout == "refused: the file of 1-1 is damaged at line 1\n"
+    expect run_till("2", "resume 1-1").stdout == "refused: the file of 1-1 is damaged at line 2\n"
     expect read_file("shop/baskets/1-1.parked") == damaged
   })
 }

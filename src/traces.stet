@@ -1,14 +1,16 @@
 // What the rest of the folder knows about a basket. A file that has lost whole lines from its end,
 // or an old copy from a backup, has good checksums, so only this can tell that it's out of date.
+// The same goes for another basket's file that has no label.
+import ./journal { Journal }
 import ./names { Entry }
 import ./refusal { Refused }
-import ./store { Store }
+import ./store { Note, Store }
 
-pub type Traces { entry: Entry, pub readonly finished: List<u8>?, noted_size: Size? }
+pub type Traces { entry: Entry, pub readonly finished: List<u8>?, note: Note }
 
 // Unless the basket is locked, read these before its file, which may move on meanwhile.
 pub fn Traces.read(store: Store, entry: Entry) -> Traces {
-  Traces { entry, finished: store.read_finished(entry.id), noted_size: store.noted_size(entry.id) }
+  Traces { entry, finished: store.read_finished(entry.id), note: store.read_note(entry.id) }
 }
 
 // A basket that's being filed away is in both folders for a moment, with the same contents. A
@@ -17,16 +19,26 @@ pub fn Traces.has_finished_since(self, contents: [u8]) -> Bool {
   @finished is some(filed) and (filed != contents or @entry.place is :parked)
 }
 
-// Refuses a file that isn't the basket's latest. `contents` leaves out a torn line.
-pub fn Traces.check(self, store: Store, contents: [u8]) {
-  if @has_finished_since(contents) {
+// Refuses a file that isn't the basket's latest. `replayed` is what its contents add up to.
+pub fn Traces.check(self, store: Store, contents: [u8], replayed: Journal) {
+  if @has_finished_since(contents[..replayed.size]) {
     ending = store.explain_ending(@entry.id)
     fail Refused { reason: "{ending}, and baskets/{@entry.file_name()} is an old copy" }
   }
 
-  least_size = @noted_size else fail Refused { reason: "sizes/{@entry.id} is damaged" }
-  if contents.size < least_size {
+  if @note is :damaged { fail Refused { reason: "sizes/{@entry.id} is damaged" } }
+  :noted(size, checksum) = @note else return
+  if replayed.size < size {
     fail Refused { reason: "the file of {@entry.id} is shorter than it once was" }
+  }
+
+  if checksum is some(noted) and not journal.has_checksum(contents[..size], noted) {
+    fail journal.foreign_file(@entry.id)
+  }
+
+  // With no label to vouch for it, a parked file has to be just as it was parked.
+  if replayed.label is none and @entry.place is :parked and replayed.size > size {
+    fail Refused { reason: "the file of {@entry.id} is longer than when it was parked" }
   }
 }
 
