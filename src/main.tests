@@ -25,3 +25,26 @@ test "a wrong command line exits with 2, and a file that can't be read with 3" {
     expect baskets("prices missing.csv").exit_code == 3
   })
 }
+
+fn check_is_refused(list: Str, reason: Str) {
+  with_shop(() => {
+    write_file("new.csv", list)
+    expect baskets("prices new.csv") == refused("the price list can't be used: {reason}")
+    expect read_file("shop/prices.csv") == price_list
+  })
+}
+
+fn unknown(column: Str) -> Text {
+  "the column \"{column}\" isn't one of code, name, from, price, mix, holds"
+}
+
+test "a list with a misspelled column is refused" {
+  check_is_refused("code;name;from;price;Mix\n21;Uva;1;3,20;suco\n21;;6;2,90;\n", unknown("Mix"))
+}
+
+test "a list with text in a column that has no heading is refused" {
+  check_is_refused(
+    "code;name;from;price;\n21;Uva;1;3,20;\n22;Caju;1;3,50;suco\n",
+    "line 3: a column with no heading has to be empty",
+  )
+}
