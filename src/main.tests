@@ -1,5 +1,5 @@
 import server/scenarios { check_all_or_nothing, read_file, write_file }
-import ./shop { baskets, price_list, refused, with_shop }
+import ./shop { baskets, price_list, refused, till, with_shop }
 
 with scenarios
 
@@ -47,4 +47,22 @@ test "a list with text in a column that has no heading is refused" {
     "code;name;from;price;\n21;Uva;1;3,20;\n22;Caju;1;3,50;suco\n",
     "line 3: a column with no heading has to be empty",
   )
+}
+
+test "the first unknown column is named, even if another is missing or repeated" {
+  check_is_refused("name; Code ;from;price;note;note\nSal;30;1;2;;\n", unknown("Code"))
+}
+
+test "a column can't be repeated with other spaces around it" {
+  check_is_refused(
+    "code;name;from;price;holds; holds\n10;Leite;1;5;;\n110;Caixa;1;5;;12*10\n",
+    "two columns have the same name, on line 1",
+  )
+}
+
+test "a list that was in force before an upgrade still prices the tills' sales" {
+  with_shop(() => {
+    write_file("shop/prices.csv", "code;name;from;price;supplier;\n10;Leite;1;6;Sul;note\n")
+    _ = till("1", "new, 5*10, close 30")
+  })
 }

@@ -9,7 +9,11 @@ import ./refusal { Refused }
 
 // Checks a list, and puts it in force at every till at once. The first list sets up the folder.
 pub fn install(store: Path, contents: [u8]) -> PriceList {
-  list = parse(contents)
+  claim before io.save(_, saved, _) {
+    any prices.parse_new(checked) returned _ { checked == saved }
+  }
+
+  list = prices.parse_new(contents) catch invalid { fail unusable(invalid) }
   io.make_folders(store)
   io.save("{store}/prices.csv", contents)
   list
@@ -130,7 +134,9 @@ pub fn count_products(count: Size) -> Text {
 }
 
 fn parse(contents: [u8]) -> PriceList {
-  prices.parse(contents) catch invalid {
-    fail Refused { reason: "the price list can't be used: {invalid.reason}" }
-  }
+  prices.parse(contents) catch invalid { fail unusable(invalid) }
+}
+
+fn unusable(invalid: prices.InvalidList) -> Refused {
+  Refused { reason: "the price list can't be used: {invalid.reason}" }
 }

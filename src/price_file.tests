@@ -29,3 +29,8 @@ test "in a list that's accepted, what any column says makes a difference" {
   top = "code;name;from;price;{any_heading()};{any_heading()}\n10;Leite;1;5"
   if accepted("{top};{each("x;", ";x")}") is some(list) { expect accepted("{top};;") != list }
 }
+
+test "padded headings, and empty columns with none, are accepted" {
+  list = install("shop", "\u{feff}code;;name;from;price; mix\t; ;\r\n21;;Uva;1;3,20;suco;; \r\n")
+  expect list.products["21"] == prices.Product { name: "Uva", retail: 3.20, mix: "suco" }
+}

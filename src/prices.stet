@@ -67,11 +67,53 @@ CaseRow is csv.Csv
 
 const row_options = csv.RecordOptions { trim_cells: true, allow_missing: ["mix"] }
 
+const columns: List<Text> = ["code", "name", "from", "price", "mix", "holds"]
+const padding = ascii_set(" \t")  // This is all that `trim_cells` takes off a heading.
+
+// Reads a list that's about to be put in force. One that's in force already only has to `parse`,
+// since an older version may have accepted it, and the tills can't sell without it.
+pub fn parse_new(contents: [u8]) -> PriceList {
+  check_layout(text_of(contents)) catch csv.ParseError(_) {}  // `parse` stops there too.
+  parse(contents)
+}
+
+fn text_of(contents: [u8]) -> Str {
+  contents.utf8() else fail InvalidList { reason: "it isn't UTF-8" }
+}
+
+// Refuses a list if `parse` would pass over part of it.
+fn check_layout(text: Str) {
+  var rows = csv.reader(text, ';')
+  if not rows.next() { return }
+  headings = rows.row.map(cell => copy cell.trim_chars(padding))
+  check_headings(headings.filter(heading => not is_blank(heading)), rows.line)
+
+  while rows.next() {
+    for column, cell in rows.row {
+      if headings.get(column) is some(heading) and is_blank(heading) and not is_blank(cell) {
+        fail Mistake.no_heading.on_line(rows.line)
+      }
+    }
+  }
+}
+
+fn check_headings(headings: [Text], line: Size) {
+  if headings.first_where(heading => not columns.has(heading)) is some(unknown) {
+    fail InvalidList { reason: "the column \"{unknown}\" isn't one of {columns.join(", ")}" }
+  }
+
+  if Set.of(headings).size < headings.size {
+    fail InvalidList { reason: "two columns have the same name, on line {line}" }
+  }
+}
+
+fn is_blank(cell: Str) -> Bool { unicode.trim(cell).is_empty() }
+
 // Reads a list with the columns code;name;from;price, and perhaps mix and holds. Each product has a
 // row from 1 unit, and then a row for each larger quantity at which its price drops. Each case has
 // one row, which says what it holds.
 pub fn parse(contents: [u8]) -> PriceList {
-  text = contents.utf8() else fail InvalidList { reason: "it isn't UTF-8" }
+  text = text_of(contents)
   var list = PriceList {}, case_lines = Map<Code, Size>()
   {
     var rows = csv.named_reader(text, ';')
@@ -109,6 +151,7 @@ pub fn parse(contents: [u8]) -> PriceList {
 }
 
 table Mistake   | message: Str {
+  no_heading    | "a column with no heading has to be empty"
   bad_price     | "a price is written like 1234,50"
   no_name       | "a product's first row needs its name"
   no_retail     | "a product's first row has to be from 1"
