@@ -66,3 +66,14 @@ test "a list that was in force before an upgrade still prices the tills' sales" 
     _ = till("1", "new, 5*10, close 30")
   })
 }
+
+fn broken_at(line: Int) -> Text {
+  "line {line}: a cell can't have a line break in it; look for a stray quote"
+}
+
+test "a list whose stray quote would swallow rows is refused" {
+  check_is_refused(
+    "code;name;from;price\n10;\"Cano;1;3\n10;;3;2\n20;Cano 3/4\";1;30\n",
+    broken_at(2),
+  )
+}
