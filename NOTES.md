@@ -24,7 +24,7 @@
     exactly one basket, with the items.
 11. A basket is never sold with another's goods because that one's file was copied over it. The
     copies that nothing can reveal are under Limits.
-12. `prices` never accepts a list while silently ignoring a column.
+12. `prices` never accepts a list while silently ignoring a row or a column.
 
 ## Other rules
 ### Prices, cases and mixes
@@ -51,6 +51,8 @@
 - `prices` names the first column that it doesn't know. Capitals matter in a heading, and plain spaces
   and tabs around it don't. No heading may be repeated. A column with no heading has to be blank, or
   the first line where it isn't is named.
+- `prices` refuses an LF or a CR in any cell, naming the line where that row begins. A list that's
+  already in force isn't held to this, or to the rules for columns that older versions lacked.
 - A product's mix is the text in its first row, and its later rows have to leave that empty or
   repeat it. Capitals matter, and surrounding spaces don't. Empty means no mix.
 - A count or an amount in centavos that wouldn't fit in 63 bits is refused. So a scan is refused if

@@ -53,6 +53,10 @@ drops, as in [example/prices.csv](example/prices.csv). It may have either or bot
   has no price of its own, and costs what its units would cost loose.
 - `mix` counts products together, if their first rows have the same text in it.
 
+`prices` refuses a list with any other column, unless that has no heading and is empty, or with a
+line break in a cell. The old prices then stay in force. A list that an older version put in force
+goes on working as it did.
+
 All of a basket's units of a product and of the rest of its mix, loose or in cases, make one count.
 That picks the price from the product's own rows. Upgrade every till before you use either column,
 since older versions ignore `mix`, refuse a list that has a case, and take a basket with an

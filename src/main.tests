@@ -62,7 +62,7 @@ test "a column can't be repeated with other spaces around it" {
 
 test "a list that was in force before an upgrade still prices the tills' sales" {
   with_shop(() => {
-    write_file("shop/prices.csv", "code;name;from;price;supplier;\n10;Leite;1;6;Sul;note\n")
+    write_file("shop/prices.csv", "code;name;from;price;supplier;\n10;\"Leite\n1 L\";1;6;Sul;x\n")
     _ = till("1", "new, 5*10, close 30")
   })
 }
@@ -76,4 +76,14 @@ test "a list whose stray quote would swallow rows is refused" {
     "code;name;from;price\n10;\"Cano;1;3\n10;;3;2\n20;Cano 3/4\";1;30\n",
     broken_at(2),
   )
+}
+
+test "a line break is named where its row begins, even in a heading or after blank lines" {
+  check_is_refused("\ncode;name;from;price;\"mix\n\"\n10;Sal;1;3;\n", broken_at(2))
+  check_is_refused("code;name;from;price\n\n\n10;\"Cano;1;3\n20;\"Sal\";1;2\n", broken_at(4))
+}
+
+test "a bad quote isn't taken for a line break in the row above" {
+  top = "code;name;from;price\n10;Sal;1;3\n\n"
+  check_is_refused("{top}20;\"Cano;1;3\n30;Uva;1;3\n", "a quote isn't closed, on line 4")
 }

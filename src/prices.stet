@@ -84,17 +84,32 @@ fn text_of(contents: [u8]) -> Str {
 // Refuses a list if `parse` would pass over part of it.
 fn check_layout(text: Str) {
   var rows = csv.reader(text, ';')
-  if not rows.next() { return }
+  if not next_line(edit rows) { return }
   headings = rows.row.map(cell => copy cell.trim_chars(padding))
   check_headings(headings.filter(heading => not is_blank(heading)), rows.line)
 
-  while rows.next() {
+  while next_line(edit rows) {
     for column, cell in rows.row {
       if headings.get(column) is some(heading) and is_blank(heading) and not is_blank(cell) {
         fail Mistake.no_heading.on_line(rows.line)
       }
     }
   }
+}
+
+// Reads a row, which has to be all on one line. A stray quote takes in every line up to the next
+// quote, and the reader may then fail there, far from the mistake.
+fn next_line(edit rows: csv.Reader) -> Bool {
+  has_row = rows.next() catch error {
+    if error.line > rows.line { fail Mistake.line_break.on_line(rows.line) }
+    fail error
+  }
+
+  if has_row and rows.row.any(cell => cell.has('\n') or cell.has('\r')) {
+    fail Mistake.line_break.on_line(rows.line)
+  }
+
+  has_row
 }
 
 fn check_headings(headings: [Text], line: Size) {
@@ -152,6 +167,7 @@ pub fn parse(contents: [u8]) -> PriceList {
 
 table Mistake   | message: Str {
   no_heading    | "a column with no heading has to be empty"
+  line_break    | "a cell can't have a line break in it; look for a stray quote"
   bad_price     | "a price is written like 1234,50"
   no_name       | "a product's first row needs its name"
   no_retail     | "a product's first row has to be from 1"
