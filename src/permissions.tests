@@ -1,7 +1,7 @@
-// Recovers baskets as root with a private umask, as `sudo baskets recover` may.
+// Runs a supervisor's commands with other umasks and as root, as `sudo baskets recover` may.
 import file_details
 import io
-import server/scenarios { main_host }
+import server/scenarios { main_host, run_command }
 import ./mishaps { distinct_kill_points, kill_before, most_file_operations, recover_all, stop }
 import ./shop { ask, baskets, start_till, till, with_shop }
 
@@ -65,5 +65,19 @@ test "whatever root recovers, it leaves nothing in the folder that the tills can
         if not name.starts_with(".") { expect access_to("shop/{folder}/{name}") == tills }
       }
     }
+  })
+}
+
+fn set_umask(mask: Int) {
+  main_host().edit_disk(disk => { disk.default_umask = mask })
+}
+
+test "the first prices leaves a store that the group can use" {
+  (mask, folder_mode, file_mode) = each((0o022, 0o775, 0o664), (0o077, 0o770, 0o660))
+  with_shop(() => {
+    set_umask(mask)
+    expect run_command("--store branch prices list.csv").exit_code == 0
+    expect access_to("branch").mode == folder_mode
+    expect access_to("branch/prices.csv").mode == file_mode
   })
 }
