@@ -81,3 +81,60 @@ test "the first prices leaves a store that the group can use" {
     expect access_to("branch/prices.csv").mode == file_mode
   })
 }
+
+fn set_mode(path: Path, mode: Int) {
+  main_host().run_function(() => file_details.chmod(path, mode))
+}
+
+data Listed { is_folder: Bool, mode: Int }
+
+// Everything in the working folder, by its path.
+fn listing() -> Map<Text, Listed> {
+  found = main_host().run_function(() => io.walk(".", _ => true))
+  Map.of(found, entry => {
+    listed = Listed { is_folder: entry.stat.kind is :folder, mode: access_to(entry.path).mode }
+    (entry.path.display(), listed)
+  })
+}
+
+table Errand  | arguments: Str {
+  new_store   | "--store branch prices list.csv"
+  deep_store  | "--store shop/south/branch prices list.csv"
+  made_before | "--store shop/tills prices list.csv"
+  new_prices  | "--store shop prices list.csv"
+  recovery    | "--store shop recover 1-1"
+}
+
+test "under any umask, the group can use all that a supervisor makes, and nothing else changes" {
+  (errand, mask) = (each(Errand.all), each(0..=0o077))
+  with_shop(() => {
+    _ = kill_during("30", most_file_operations)
+    main_host().run_function(() => io.remove_tree("shop/sizes"))
+    set_mode("shop/tills", 0o700)
+    before = listing()
+    set_umask(mask)
+    expect run_command(errand.arguments).exit_code == 0
+
+    for path, found in listing() {
+      if before.get(path) is some(earlier) {
+        expect found == earlier
+      } else if found.is_folder {
+        expect found.mode == 0o770 | (0o007 & ~mask)
+      } else if errand is :recovery {
+        expect found.mode == tills.mode
+      } else {
+        expect found.mode == 0o660 | (0o006 & ~mask)
+      }
+    }
+  })
+}
+
+test "a list that replaces another is open to the group, and to others just as that one was" {
+  (old_mode, mask) = (each(0o600, 0o604, 0o640, 0o644, 0o660, 0o666), each(0o000, 0o022, 0o077))
+  with_shop(() => {
+    set_mode("shop/prices.csv", old_mode)
+    set_umask(mask)
+    expect baskets("prices list.csv").exit_code == 0
+    expect access_to("shop/prices.csv").mode == old_mode | 0o060
+  })
+}
