@@ -78,6 +78,8 @@
   till's name, which is up to 64 ASCII letters and digits. Codes are digits, and leading zeros
   count.
 - A supervisor is anyone who may write to the shared folder. There's no sign-in.
+- `prices` and `recover` never change the mode of a folder that exists. Users outside the group get
+  what the umask allows, or for a price list, what the one that it replaces allowed.
 - If a till dies after it has saved a change, but before it has shown `ok`, recovery keeps that
   change. It prints the last one that it kept, so that the operator knows where to go on.
 - A till that's suspended or hung still owns its basket. Kill it before you recover.

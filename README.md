@@ -72,7 +72,19 @@ together, since versions from before journals had labels refuse, as damaged, a b
 has started, resumed or recovered.
 
 Tills that run as different users need a common group, and umask 002. A supervisor has to be in that
-group, or be root, and may have any umask. Only local disks have been tested, and not NFS or SMB.
+group, or be root, and may have any umask: a price list, and any folder that `prices` or `recover`
+makes, is readable and writable by its group. To give a new store to the group `tills`, make its
+folder before the first `prices`. The set-group-ID bit passes the group on to all that's made in it.
+
+    sudo install -d -g tills -m 2770 shop
+
+For a store that already exists, stop the tills and run:
+
+    sudo chgrp -R tills shop
+    sudo chmod -R g+rwX shop
+    sudo chmod g+s shop shop/*/   # Leave out shop/*/ if no till has run yet.
+
+Only local disks have been tested, and not NFS or SMB.
 
 ## How it works
 
@@ -163,7 +175,7 @@ away.
 - **Damaged files and old copies are refused,** apart from the case that's proved above.
 - **Another basket's file is refused.** Generated baskets, with and without labels, are copied over
   parked, open and abandoned ones. One is also copied at each file operation of a scan and a close.
-- **What a supervisor recovers stays the tills' to use.** Owners and modes are compared on a
+- **What a supervisor sets up or recovers is the tills' to use.** Owners and modes are compared on a
   simulated disk, and no test runs as a second real user.
 - Reading commands, saying `ok` only after the other commands have saved, `list` and `show`. Whole
   sales, with cases, mixes, unpacking and discounts, are compared with a model of the shelf prices.

@@ -40,6 +40,7 @@ const exit_refused: u8 = 1
 const exit_io_failed: u8 = 3
 
 fn run(folder: Path, command: Command) -> u8 {
+  if command is :prices(_) | :recover(_) { supervisor.open_umask_to_group() }
   match command {
     :prices(file) => {
       list = price_file.install(folder, io.read(file.path()))

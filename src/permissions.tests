@@ -109,6 +109,7 @@ test "under any umask, the group can use all that a supervisor makes, and nothin
   (errand, mask) = (each(Errand.all), each(0..=0o077))
   with_shop(() => {
     _ = kill_during("30", most_file_operations)
+    run_as(supervisor)
     main_host().run_function(() => io.remove_tree("shop/sizes"))
     set_mode("shop/tills", 0o700)
     before = listing()

@@ -1,4 +1,5 @@
 // The price list in the shared folder, which every till reads.
+import file_details
 import io
 import ./basket { Unpacking }
 import ./bill { Bill }
@@ -15,8 +16,17 @@ pub fn install(store: Path, contents: [u8]) -> PriceList {
 
   list = prices.parse_new(contents) catch invalid { fail unusable(invalid) }
   io.make_folders(store)
-  io.save("{store}/prices.csv", contents)
+  path: Path = "{store}/prices.csv"
+  open_to_group(path)  // A save keeps the mode of the file that it replaces.
+  io.save(path, contents)
   list
+}
+
+fn open_to_group(path: Path) {
+  found = file_details.metadata(path, follow: true) else return
+  wanted = found.mode | 0o060
+  if found.mode == wanted { return }  // It may be a colleague's, and then its mode can't be set.
+  file_details.set_metadata(io.open_to_write(path, create: false), mode: wanted)
 }
 
 pub type PriceFile {

@@ -1,10 +1,19 @@
-// Recovery of a dead till's basket.
+// Recovery of a dead till's basket, and the umask that a supervisor works under.
+import unix { ProcessControl }
 import ./held { Held }
 import ./names { BasketId }
 import ./price_file { PriceFile }
 import ./refusal { Refused }
 import ./store { Store }
 import ./transfer
+
+// From now on, the umask holds back only users outside the group. With a chmod after each new
+// folder, a crash in between would leave one that shuts the tills out for good.
+pub fn open_umask_to_group() {
+  others = 0o007
+  inherited = ProcessControl.umask(others)  // It can only be read by setting it.
+  _ = ProcessControl.umask(inherited & others)
+}
 
 // Takes a basket from a dead till, and puts it where its journal says that it belongs. It can be
 // interrupted at any point, and run again. Returns what to print.

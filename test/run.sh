@@ -55,3 +55,13 @@ expect "$(tail -1 screen2)" 'ok parked 2-1'
 expect "$(printf 'resume 1-1\njoin 2-1\nclose\n' | baskets till 3 | tail -2)" \
   "$(printf 'TOTAL R$ 59,88\nok closed 1-1')"
 expect "$(baskets list)" ''
+
+# A store that's given to a group as README.md shows stays open to it, under a private umask.
+mkdir -m 2770 group
+(umask 077; "$PROGRAM" --store group/south/shop prices list.csv > /dev/null)
+expect "$(stat -c %a group/south group/south/shop group/south/shop/prices.csv | paste -sd" ")" \
+  '2770 2770 660'
+
+chmod 600 shop/prices.csv
+(umask 022; baskets prices list.csv > /dev/null)
+expect "$(stat -c %a shop/prices.csv)" 660
