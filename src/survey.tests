@@ -1,5 +1,5 @@
 import tasks
-import server/scenarios { CommandResult, write_file }
+import server/scenarios { CommandResult, read_file, write_file }
 import ./shop { ask, baskets, park_three_carts, refused, start_till, till, with_shop }
 
 with scenarios
@@ -75,5 +75,16 @@ test "a basket that's being closed isn't taken for an old copy" {
 
     expect reply == "ok closed 1-1" and listed.exit_code == 0
     expect listed.stdout is "" | "1-1  open at till 1  1 product, R$ 2,15\n"
+  })
+}
+
+const being_closed = "1-1 is being closed; if that's stuck, recover 1-1"
+
+test "a sale whose till died just after saving the receipt isn't listed at new prices" {
+  with_shop(() => {
+    _ = till("1", "new, 5*10, close")
+    write_file("shop/baskets/1-1.open.1", read_file("shop/finished/1-1") else "")
+    write_file("shop/prices.csv", "code;name;from;price\n10;Leite;1;6\n")
+    expect baskets("list").stdout == "1-1  abandoned by till 1  {being_closed}\n"
   })
 }
