@@ -1,6 +1,7 @@
 import tasks
 import server/scenarios { CommandResult, read_file, write_file }
-import ./shop { ask, baskets, park_three_carts, refused, start_till, till, with_shop }
+import ./mishaps { kill_before, most_file_operations }
+import ./shop { ask, baskets, park_three_carts, refused, run_till, start_till, till, with_shop }
 
 with scenarios
 
@@ -86,5 +87,31 @@ test "a sale whose till died just after saving the receipt isn't listed at new p
     write_file("shop/baskets/1-1.open.1", read_file("shop/finished/1-1") else "")
     write_file("shop/prices.csv", "code;name;from;price\n10;Leite;1;6\n")
     expect baskets("list").stdout == "1-1  abandoned by till 1  {being_closed}\n"
+  })
+}
+
+// All that the commands print about 1-1, before it's recovered and after.
+fn all_said() -> Text {
+  var runs = List<CommandResult>()
+  for _ in 0..2 {
+    runs.append([baskets("list"), baskets("show 1-1"), run_till("2", "resume 1-1, total")])
+    runs.push(baskets("recover 1-1"))
+  }
+
+  runs.map(run => run.stdout + run.stderr).join("")
+}
+
+test "wherever a close is cut off, a sale that stands is shown with no total but its receipt's" {
+  operation = each(1..=most_file_operations)
+  with_shop(() => {
+    process = start_till("1")
+    for line in ["new", "5*10"] { expect ask(process, line).starts_with("ok") }
+    was_killed = kill_before(operation, process, "close")
+    write_file("shop/prices.csv", "code;name;from;price\n10;Leite;1;6\n")
+
+    said = all_said()
+    is_closed = said.contains("1-1 is closed\n")
+    expect is_closed or was_killed
+    expect said.count("R$ ") == said.count(if is_closed { "R$ 27,45" } else { "R$ 30,00" })
   })
 }
