@@ -25,6 +25,7 @@
 11. A basket is never sold with another's goods because that one's file was copied over it. The
     copies that nothing can reveal are under Limits.
 12. `prices` never accepts a list while silently ignoring a row or a column.
+13. A closed basket is never shown with a total other than its receipt's.
 
 ## Other rules
 ### Prices, cases and mixes
@@ -97,6 +98,8 @@
   error, and an older copy is then refused.
 - Another basket's file that's copied over a parked, open or finished one is refused, naming the
   basket, and left untouched.
+- From the moment that a close is in the journal until the basket is filed away, `list` and `show`
+  give no total, and say that it's being closed.
 - A till that finds its basket already in finished/ when it closes stops, as at a disk error.
 - A join or a split is refused if the basket in hand has already taken in, or split off, that id.
 - An empty basket can be closed, for R$ 0,00. That's how to get rid of one.

@@ -177,5 +177,8 @@ away.
   parked, open and abandoned ones. One is also copied at each file operation of a scan and a close.
 - **What a supervisor sets up or recovers is the tills' to use.** Owners and modes are compared on a
   simulated disk, and no test runs as a second real user.
+- **A closed basket is shown with no total but its receipt's.** A till is killed before each file
+  operation of a close, and then the prices change.
+- **`prices` ignores no row or column,** over combinations of headings and of quotes.
 - Reading commands, saying `ok` only after the other commands have saved, `list` and `show`. Whole
   sales, with cases, mixes, unpacking and discounts, are compared with a model of the shelf prices.

@@ -39,13 +39,7 @@ pub fn show(store: Store, id: BasketId) -> Text {
 
   traces.check_one_file(sightings.map(other => other.entry), seen.entry)
   if seen.entry.place is :joining(_) | :splitting(_) { fail store.explain_absence(id) }
-  found = seen.replay(store)
-
-  // Until it's filed away, a close may not be on the disk, so there's no receipt to show.
-  if found.ending is not none {
-    fail Refused { reason: "{id} is being closed; if that's stuck, recover {id}" }
-  }
-
+  found = seen.unpaid_basket(store)
   var prices = PriceFile.in_store(store.folder)
   "{id} is {seen.status()}\n{prices.bill_for(found.items, found.discount).itemize()}\n"
 }
@@ -86,7 +80,10 @@ fn is_locked(file: io.File) -> Bool {
   false
 }
 
-fn Sighting.replay(self, store: Store) -> Basket {
+fn Sighting.unpaid_basket(self, store: Store) -> Basket {
+  // Its callers go by today's prices, which a closed basket is never shown at.
+  claim if succeeds { result.ending is none }
+
   is_parked = @entry.place is :parked
   replayed = (if is_parked {
     journal.replay_whole(@contents, @entry.id)
@@ -97,11 +94,17 @@ fn Sighting.replay(self, store: Store) -> Basket {
   }
 
   @traces.check(store, @contents, replayed)
+
+  // Until it's filed away, a close may not be on the disk, so there's no receipt to show.
+  if replayed.basket.ending is not none {
+    fail Refused { reason: "{@entry.id} is being closed; if that's stuck, recover {@entry.id}" }
+  }
+
   replayed.basket
 }
 
 fn Sighting.summarize(self, store: Store, edit prices: PriceFile) -> Text {
-  found = @replay(store)
+  found = @unpaid_basket(store)
   prices.summarize(found.items, found.discount)
 }
 

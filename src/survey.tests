@@ -76,6 +76,7 @@ test "a basket that's being closed isn't taken for an old copy" {
 
     expect reply == "ok closed 1-1" and listed.exit_code == 0
     expect listed.stdout is "" | "1-1  open at till 1  1 product, R$ 2,15\n"
+      or listed.stdout == "1-1  open at till 1  {being_closed}\n"
   })
 }
 
