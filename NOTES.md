@@ -1,11 +1,7 @@
 # Notes
 
 ## Open questions about the spec
-- **Should a join add the two baskets' discounts?** It does now. The ticket says that a basket's
-  discount is the last one typed for it, and doesn't mention joins. But dropping the parked basket's
-  could make the shopkeeper pay more (rule 4), and the total would depend on which basket was in
-  hand (rule 3). So one agreement that's typed on both baskets comes off twice, until the operator
-  types `discount` again on the joined one.
+None.
 
 ## Rules that must always hold
 1. Every scanned item is in exactly one basket, even after a crash in the middle of a join or a
@@ -89,8 +85,8 @@
 - A basket that was being joined or split off when a till died can't be resumed until that till's
   basket has been recovered.
 - A basket whose file is damaged, other than by a torn last line, is refused and left untouched.
-  So is one that's shorter than at the basket's last park, join or split. To accept it as it is,
-  remove its file in sizes/.
+  So is one that's shorter than at the basket's last park, join or split, or a parked one with no
+  label that's longer. To accept it as it is, remove its file in sizes/.
 - An old copy of a basket's file that's put back, as from a backup, is refused and left untouched if
   the basket has finished. If the basket has two files in baskets/, both are refused until someone
   removes one.
@@ -107,7 +103,7 @@
   deleted. Finished baskets are kept until someone deletes them.
 
 ### Limits
-- There's no repair command. A basket's file that's restored from a backup, or cut short, is refused
+- There's no repair command. A basket's file that's found to be an old copy, or cut short, is refused
   and never removed or repaired, so a person has to choose which copy is right.
 - A basket from an older version gets its label when it's next resumed, and an old receipt never
   does. Until then, another unlabeled file can be copied over it unnoticed: one of the same size if

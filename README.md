@@ -86,6 +86,17 @@ For a store that already exists, stop the tills and run:
 
 Only local disks have been tested, and not NFS or SMB.
 
+## Limits
+
+- Restoring a whole backup can double or lose goods unnoticed.
+- `last change` can't tell like scans apart, so check the count after a recovery.
+- `list` or `show` can miss a basket that changes hands twice in an instant.
+- A last line without a newline counts as whole, at a till or in a price list.
+- An older version's files don't say whose they are. Until this version resumes such a basket,
+  another old file can be copied over it unnoticed, though only one of the same size if it's parked.
+
+[NOTES.md](NOTES.md) has the limits on damaged, copied and restored files.
+
 ## How it works
 
 A basket is a journal of checksummed events. A till owns it by an `flock`, which the kernel releases
