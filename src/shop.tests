@@ -42,11 +42,12 @@ pub fn park_three_carts() {
 
 pub fn start_till(name: Str) -> HostProcess { start_command("--store shop till {name}") }
 
-// Types a line at a running till, and returns the last line of its reply.
+// Types a line at a running till, and returns the last line of its reply. A simulation may hold the
+// till up for seconds, and more than once.
 pub fn ask(process: HostProcess, line: Str) -> Text {
   seen = process.stdout().size
   process.type_text("{line}\n")
-  expect becomes_true(10s, () => process.stdout().size > seen)
+  expect becomes_true(1m, () => process.stdout().size > seen)
   copy process.stdout().lines().last() else ""
 }
 
