@@ -45,9 +45,9 @@ None.
 - It's also refused, naming a line, unless each case has just one row, with a name, with `N*CODE` in
   `holds`, and with no `from`, `price` or `mix`. N is from 2 up, and CODE is a product anywhere on
   the list, and not a case.
-- `prices` names the first column that it doesn't know. Capitals matter in a heading, and plain spaces
-  and tabs around it don't. No heading may be repeated. A column with no heading has to be blank, or
-  the first line where it isn't is named.
+- `prices` names the first column that it doesn't know. Capitals matter in a heading, and plain
+  spaces and tabs around it don't. No heading may be repeated. A column with no heading has to be
+  blank, or the first line where it isn't is named.
 - `prices` refuses an LF or a CR in any cell, naming the line where that row begins. A list that's
   already in force isn't held to this, or to the rules for columns that older versions lacked.
 - A product's mix is the text in its first row, and its later rows have to leave that empty or
@@ -103,12 +103,12 @@ None.
   deleted. Finished baskets are kept until someone deletes them.
 
 ### Limits
-- There's no repair command. A basket's file that's found to be an old copy, or cut short, is refused
-  and never removed or repaired, so a person has to choose which copy is right.
+- There's no repair command. A basket's file that's found to be an old copy, or cut short, is
+  refused and never removed or repaired, so a person has to choose which copy is right.
 - A basket from an older version gets its label when it's next resumed, and an old receipt never
   does. Until then, another unlabeled file can be copied over it unnoticed: one of the same size if
-  it's parked, or any that isn't too short otherwise. Removing a basket's file in sizes/ also lets an
-  unlabeled file pass for its own.
+  it's parked, or any that isn't too short otherwise. Removing a basket's file in sizes/ also lets
+  an unlabeled file pass for its own.
 - A label has only the id. Another store's file for the same id is accepted if it begins with all
   that this basket had at its last park, join or split.
 - A till compares its file's size, label and last line, so it misses an edit in place that keeps

@@ -166,9 +166,9 @@ These rules rely on four jobs that are only tested:
 
 Whenever a journal is read, its checksums are checked, and that it isn't another basket's, an old
 copy or cut short, within the limits in [NOTES.md](NOTES.md). Before each request, and before it
-saves a receipt, a till checks that its basket's name still leads to its own file, with the size, the
-label and the last line that it left. It's also checked that only a basket that has ended is filed
-away.
+saves a receipt, a till checks that its basket's name still leads to its own file, with the size,
+the label and the last line that it left. It's also checked that only a basket that has ended is
+filed away.
 
 ## What's only tested
 
