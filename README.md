@@ -84,18 +84,35 @@ For a store that already exists, stop the tills and run:
     sudo chmod -R g+rwX shop
     sudo chmod g+s shop shop/*/   # Leave out shop/*/ if no till has run yet.
 
-Only local disks have been tested, and not NFS or SMB.
-
 ## Limits
 
-- Restoring a whole backup can double or lose goods unnoticed.
+These can come up in everyday use:
+
 - `last change` can't tell like scans apart, so check the count after a recovery.
 - `list` or `show` can miss a basket that changes hands twice in an instant.
 - A last line without a newline counts as whole, at a till or in a price list.
-- An older version's files don't say whose they are. Until this version resumes such a basket,
-  another old file can be copied over it unnoticed, though only one of the same size if it's parked.
+- Only local disks have been tested, and not NFS or SMB.
 
-[NOTES.md](NOTES.md) has the limits on damaged, copied and restored files.
+The program refuses a basket's file that it finds to be damaged, out of date or another basket's.
+There's no repair command, so a person has to choose which copy is right. The checks have these
+limits:
+
+- Restoring a whole backup can double or lose goods unnoticed, and lets a basket be closed again. A
+  basket can also be closed again if its receipt is deleted from finished/ and an old copy is put
+  back.
+- Stop the tills before you restore anything. If a new file takes the place of an open one, the
+  basket looks abandoned until its till's next request, and the old copy can be recovered and sold.
+- If the end of a dead till's file is damaged, the changes since its last park, join or split can be
+  lost unnoticed. Recovery drops a last line that's cut off or has zeros, as a power cut leaves on
+  the usual Linux disks. Any other garbage is refused, and a person has to remove it.
+- A running till misses an edit to its file that keeps the size, the label and the last line. That
+  file is refused as damaged when it's next read.
+- A file's label has only the basket's id. Another store's file for the same id is accepted if it
+  begins with all that this basket had at its last park, join or split.
+- A basket from an older version has no label until it's resumed, and an old receipt never gets one.
+  Until then, another unlabeled file can be copied over it unnoticed: one of the same size if it's
+  parked, or any that isn't too short otherwise. Removing a basket's file in sizes/ also lets an
+  unlabeled file pass for its own.
 
 ## How it works
 
@@ -165,7 +182,7 @@ These rules rely on four jobs that are only tested:
 ## What's checked at run time
 
 Whenever a journal is read, its checksums are checked, and that it isn't another basket's, an old
-copy or cut short, within the limits in [NOTES.md](NOTES.md). Before each request, and before it
+copy or cut short, within the [limits](#limits) above. Before each request, and before it
 saves a receipt, a till checks that its basket's name still leads to its own file, with the size,
 the label and the last line that it left. It's also checked that only a basket that has ended is
 filed away.
