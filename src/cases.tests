@@ -1,7 +1,7 @@
 // Sells sealed cases and mixed flavors through the real main.
 import server/scenarios { CommandResult, write_file }
 import ./mishaps { stop }
-import ./shop { ask, baskets, refused, run_till, start_till, till, with_shop }
+import ./shop { ask, baskets, refused, run_till, till, till_after, with_shop }
 
 with scenarios
 
@@ -179,8 +179,7 @@ test "cases are unpacked by the list in force, and a later list doesn't alter th
 
 test "a running till refuses to unpack more units than can be counted, after a shortage" {
   with_cases(() => {
-    process = start_till("1")
-    for line in ["new", "2*110", "10"] { expect ask(process, line).starts_with("ok") }
+    process = till_after("1", "new, 2*110, 10")
     expect put_in_force(later_list.replace("6*10", "{Int.max_value()}*10")).exit_code == 0
     expect ask(process, "unpack 3*110") == "refused: the basket has only 2 of 110"
     expect ask(process, "unpack 2*110") == "refused: that's too many of 10 to count"
@@ -193,9 +192,7 @@ test "a running till refuses to unpack more units than can be counted, after a s
 
 test "recovery names an unpacking, and keeps its units under a later list" {
   with_cases(() => {
-    process = start_till("1")
-    for line in ["new", "2*110", "unpack 2*110"] { expect ask(process, line).starts_with("ok") }
-    stop(process)
+    stop(till_after("1", "new, 2*110, unpack 2*110"))
     expect put_in_force(later_list).exit_code == 0
     expect baskets("recover 1-1").stdout
       == "recovered and parked 1-1: 1 product, R$ 119,76\nlast change: unpacked 2*110\n"

@@ -3,7 +3,7 @@ import crc
 import sim
 import server/scenarios { power_loss, read_file, remove_file, run_command, write_file }
 import ./mishaps { is_confirmed, most_file_operations, recover_all, stop }
-import ./shop { ask, baskets, refused, run_till, start_till, till, with_shop }
+import ./shop { ask, baskets, idle_till, refused, run_till, till, till_after, with_shop }
 
 with scenarios
 
@@ -15,8 +15,7 @@ fn contents_of(path: Str) -> Text { read_file(path) else panic("the file is ther
 test "a till stops when a file of the same size is copied over its own" {
   with_shop(() => {
     _ = till("2", "new, 3*30")
-    process = start_till("1")
-    for line in ["new", "5*10"] { expect ask(process, line).starts_with("ok") }
+    process = till_after("1", "new, 5*10")
     salt = contents_of("shop/baskets/2-1.parked")
     write_file(opened, salt)
 
@@ -98,8 +97,7 @@ test "no basket is sold with the goods of a file that was copied over its own" (
   with_shop(() => {
     copied = other.park("2")
     _ = own.park("1")
-    process = start_till("1")
-    expect ask(process, "resume 1-1").starts_with("ok")
+    process = till_after("1", "resume 1-1")
     match whereabouts {
       :parked => expect ask(process, "park") == "ok parked 1-1"
       :abandoned => stop(process)
@@ -122,9 +120,7 @@ test "no basket is sold with the goods of a file that was copied over its own" (
 test "nor is a dead till's basket that was never parked" (other: Cart) {
   with_shop(() => {
     copied = other.park("2")
-    process = start_till("1")
-    for line in ["new", "5*10"] { expect ask(process, line).starts_with("ok") }
-    stop(process)
+    stop(till_after("1", "new, 5*10"))
     write_file(opened, copied)
     check_is_refused(opened)
   })
@@ -147,8 +143,7 @@ test "a file that's copied in the middle of a scan stops the till before the nex
   operation = each(1..=most_file_operations)
   with_shop(() => {
     copied = Cart { scans: [:salt], is_old: false }.park("2")
-    process = start_till("1")
-    for line in ["new", "5*10"] { expect ask(process, line).starts_with("ok") }
+    process = till_after("1", "new, 5*10")
     (was_confirmed, some(_)) = sim.pause_at_file_operation(
       operation,
       1m,
@@ -166,8 +161,7 @@ test "a close that's confirmed has its own receipt, at whatever moment a file is
   operation = each(1..=most_file_operations)
   with_shop(() => {
     copied = Cart { scans: [:salt], is_old: false }.park("2")
-    process = start_till("1")
-    for line in ["new", "5*10"] { expect ask(process, line).starts_with("ok") }
+    process = till_after("1", "new, 5*10")
     (was_confirmed, _) = sim.pause_at_file_operation(
       operation,
       1m,
@@ -188,8 +182,7 @@ test "the file of another store's basket is refused, though it has the same id" 
   with_shop(() => {
     expect run_command("--store branch prices list.csv").exit_code == 0
     expect run_command("--store branch till 1", input: "new\n3*30\n").exit_code == 0
-    process = start_till("1")
-    for line in ["new", "5*10"] { expect ask(process, line).starts_with("ok") }
+    process = till_after("1", "new, 5*10")
     path = each(parked, opened)
     if path == parked { expect ask(process, "park") == "ok parked 1-1" }
     write_file(path, contents_of("branch/baskets/1-1.parked"))
@@ -226,8 +219,7 @@ test "old baskets are resumed, joined and closed, with or without their sizes" {
 test "whatever fails while an old basket gets its label, it keeps its goods" {
   with_shop(() => {
     _ = Cart { scans: [:milk], is_old: true }.park("1")
-    process = start_till("1")
-    expect ask(process, "help") == "ok"
+    process = idle_till("1")
     _ = simulate(() => is_confirmed(process, "resume 1-1"))
     stop(process)
     if each(false, true) { power_loss() }
@@ -240,9 +232,7 @@ test "a label isn't a change to the basket" {
   with_shop(() => {
     _ = Cart { scans: [:milk], is_old: true }.park("1")
     (line, id, change) = each(("resume 1-1", "1-1", "scanned 5*10"), ("new", "1-2", "none"))
-    process = start_till("1")
-    expect ask(process, line).starts_with("ok")
-    stop(process)
+    stop(till_after("1", line))
     expect baskets("recover {id}").stdout.ends_with("last change: {change}\n")
   })
 }

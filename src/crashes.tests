@@ -4,7 +4,7 @@ import ./mishaps {
   distinct_kill_points, is_confirmed, kill_before, most_file_operations, recover_all, shown_counts,
   shown_discount, stop,
 }
-import ./shop { ask, baskets, start_till, till, with_shop }
+import ./shop { baskets, idle_till, till, till_after, with_shop }
 
 with scenarios
 
@@ -23,9 +23,7 @@ table Step | line: Str       | done: Str {
 // Till 1 has basket 1-1, and 2-1 is parked.
 fn open_for_business() -> HostProcess {
   _ = till("2", "new, 7*10")
-  process = start_till("1")
-  for line in ["new", "5*10", "30"] { expect ask(process, line).starts_with("ok") }
-  process
+  till_after("1", "new, 5*10, 30")
 }
 
 fn holdings() -> Text {
@@ -78,8 +76,7 @@ test "whatever fails while a basket is started or resumed, none is lost" {
   with_shop(() => {
     stop(open_for_business())
     line = each("new", "resume 2-1")
-    process = start_till("1")
-    expect ask(process, "help") == "ok"
+    process = idle_till("1")
     was_confirmed = simulate(() => is_confirmed(process, line))
     stop(process)
     recover_all()
@@ -120,9 +117,7 @@ test "whatever fails during recovery, it can be run again" {
 fn open_with_cases() -> HostProcess {
   write_file("cases.csv", "code;name;from;price;holds\n10;Leite;1;5;\n110;Caixa;;;12*10\n")
   expect baskets("prices cases.csv").exit_code == 0
-  process = start_till("1")
-  for line in ["new", "5*10", "3*110"] { expect ask(process, line).starts_with("ok") }
-  process
+  till_after("1", "new, 5*10, 3*110")
 }
 
 fn check_unpacking(was_confirmed: Bool) {
@@ -164,9 +159,7 @@ table HaggledStep | line: Str       | done: Str {
 // Till 1 has basket 1-1, 2-1 is parked, and each has a discount.
 fn open_with_discounts() -> HostProcess {
   _ = till("2", "new, 7*10, discount 0,20")
-  process = start_till("1")
-  for line in ["new", "5*10", "discount 1"] { expect ask(process, line).starts_with("ok") }
-  process
+  till_after("1", "new, 5*10, discount 1")
 }
 
 test "whatever fails during a command, no confirmed discount is lost or doubled" {

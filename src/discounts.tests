@@ -1,7 +1,7 @@
 // Takes agreed amounts off baskets through the real main.
 import server/scenarios { CommandResult, power_loss, read_file, write_file }
 import ./mishaps { stop }
-import ./shop { ask, baskets, run_till, start_till, till, with_shop }
+import ./shop { baskets, run_till, till, till_after, with_shop }
 
 with scenarios
 
@@ -134,9 +134,7 @@ test "a discount outlasts an unpacking and an empty basket, and the till's next 
 
 test "recovery keeps a discount, and names it" {
   with_first_list(() => {
-    process = start_till("1")
-    for line in ["new", "110", "discount 4,18"] { expect ask(process, line).starts_with("ok") }
-    stop(process)
+    stop(till_after("1", "new, 110, discount 4,18"))
     if each(false, true) { power_loss() }
     expect baskets("list").stdout == "1-1  abandoned by till 1  1 product, R$ 55,70\n"
     expect baskets("recover 1-1").stdout

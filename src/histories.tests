@@ -5,7 +5,7 @@ import ./mishaps {
   distinct_kill_points, kill_before, most_file_operations, recover_all, shown_counts,
   shown_discount,
 }
-import ./shop { ask, baskets, start_till, till, with_shop }
+import ./shop { baskets, till, till_after, with_shop }
 
 with scenarios
 
@@ -98,9 +98,7 @@ fn observe(known: [Text]) -> Model {
 
 // Returns true if the kill came before the reply.
 fn interrupt(id: Str, action: Action, operation: Int) -> Bool {
-  process = start_till("1")
-  expect ask(process, "resume {id}").starts_with("ok")
-  kill_before(operation, process, action.line())
+  kill_before(operation, till_after("1", "resume {id}"), action.line())
 }
 
 // Takes a step in a basket, crashes and recovers. Returns true if the step was taken, which it has

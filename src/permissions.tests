@@ -3,7 +3,7 @@ import file_details
 import io
 import server/scenarios { main_host, run_command }
 import ./mishaps { distinct_kill_points, kill_before, most_file_operations, recover_all, stop }
-import ./shop { ask, baskets, start_till, till, with_shop }
+import ./shop { baskets, till, till_after, with_shop }
 
 with scenarios
 
@@ -28,9 +28,7 @@ fn access_to(path: Path) -> Access {
 test "a till may still write to a basket that root has recovered" {
   with_shop(() => {
     run_as(tills)
-    process = start_till("1")
-    for line in ["new", "30"] { expect ask(process, line).starts_with("ok") }
-    stop(process)
+    stop(till_after("1", "new, 30"))
     expect access_to("shop/baskets/1-1.open.1") == tills
 
     run_as(supervisor)
@@ -43,9 +41,7 @@ test "a till may still write to a basket that root has recovered" {
 fn kill_during(line: Str, operation: Int) -> Bool {
   run_as(tills)
   if line.starts_with("join") { _ = till("2", "new, 10") }
-  process = start_till("1")
-  for earlier in ["new", "2*30"] { expect ask(process, earlier).starts_with("ok") }
-  kill_before(operation, process, line)
+  kill_before(operation, till_after("1", "new, 2*30"), line)
 }
 
 test "whatever root recovers, it leaves nothing in the folder that the tills can't use" {

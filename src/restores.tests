@@ -5,7 +5,7 @@ import server/scenarios {
   CommandResult, HostProcess, main_host, read_file, remove_file, write_file,
 }
 import ./mishaps { kill_before, most_file_operations, shown_counts, stop }
-import ./shop { ask, baskets, refused, run_till, start_till, till, with_shop }
+import ./shop { ask, baskets, idle_till, refused, run_till, till, till_after, with_shop }
 
 with scenarios
 
@@ -76,8 +76,7 @@ test "a joined basket that's put back doesn't double its items" {
 test "a basket that's put back while a till has it isn't given to a second till" {
   with_shop(() => {
     backup = back_up()
-    process = start_till("1")
-    expect ask(process, "resume 1-1").starts_with("ok")
+    process = till_after("1", "resume 1-1")
     write_file(parked, backup)
 
     reason = "1-1 has two files, 1-1.open.1 and 1-1.parked; remove the old copy"
@@ -105,8 +104,7 @@ test "a receipt that's put back while a till has its basket isn't replaced" {
     finished = read_file("shop/finished/1-1") else panic("it was just closed")
     remove_file("shop/finished/1-1")
     write_file(parked, backup)
-    process = start_till("1")
-    expect ask(process, "resume 1-1").starts_with("ok")
+    process = till_after("1", "resume 1-1")
     if each(false, true) { expect ask(process, "30").starts_with("ok") }
 
     write_file("shop/finished/1-1", finished)
@@ -161,8 +159,7 @@ test "an abandoned basket that has lost lines that it was parked with isn't reco
 fn abandon_after(lines: [Text]) -> Text {
   _ = till("1", "new, 5*10")
   _ = till("2", "new, 7*10")
-  process = start_till("1")
-  expect ask(process, "resume 1-1").starts_with("ok")
+  process = till_after("1", "resume 1-1")
   for line in lines { _ = ask(process, line) }
   stop(process)
   read_file(opened) else panic("the till had it open")
@@ -209,9 +206,7 @@ test "wherever an abandoned file is cut, recovery neither loses nor doubles good
 test "wherever a split is interrupted, goods aren't lost with the new basket's line" {
   operation = each(1..=most_file_operations)
   with_shop(() => {
-    process = start_till("1")
-    for line in ["new", "5*10"] { expect ask(process, line).starts_with("ok") }
-    _ = kill_before(operation, process, "split 2*10")
+    _ = kill_before(operation, till_after("1", "new, 5*10"), "split 2*10")
     tied = "shop/baskets/1-2.splitting.1-1"
     if read_file(tied) is none { return }
     write_file(tied, "")
@@ -279,11 +274,9 @@ test "a split doesn't mistake its new basket for an earlier one whose files are 
 test "a basket that's put back isn't resumed at any moment of its close" {
   with_shop(() => {
     backup = back_up()
-    process = start_till("1")
-    expect ask(process, "resume 1-1").starts_with("ok")
+    process = till_after("1", "resume 1-1")
     write_file(parked, backup)
-    rival = start_till("2")
-    expect ask(rival, "help") == "ok"
+    rival = idle_till("2")
     (resumed, closed) = simulate(only: [], () => {
       tasks.all(() => ask(rival, "resume 1-1"), () => ask(process, "close"))
     })
@@ -305,8 +298,7 @@ test "a finished file that's moved back isn't resumed" {
 // scan.
 fn back_up_while_open() -> (HostProcess, Text) {
   _ = till("2", "new, 7*10")
-  process = start_till("1")
-  for line in ["new", "5*10"] { expect ask(process, line).starts_with("ok") }
+  process = till_after("1", "new, 5*10")
   backup = read_file(opened) else panic("the till has it open")
   expect ask(process, "20").starts_with("ok")
   (process, backup)

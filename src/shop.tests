@@ -42,6 +42,20 @@ pub fn park_three_carts() {
 
 pub fn start_till(name: Str) -> HostProcess { start_command("--store shop till {name}") }
 
+// Returns a till that has said `ok` to each of these lines, and is waiting for more.
+pub fn till_after(name: Str, lines: Str) -> HostProcess {
+  process = start_till(name)
+  for line in lines.split_text(", ") { expect ask(process, line).starts_with("ok") }
+  process
+}
+
+// Returns a till that has finished starting up, and has no basket.
+pub fn idle_till(name: Str) -> HostProcess {
+  process = start_till(name)
+  expect ask(process, "help") == "ok"
+  process
+}
+
 // Types a line at a running till, and returns the last line of its reply. A simulation may hold the
 // till up for seconds, and more than once.
 pub fn ask(process: HostProcess, line: Str) -> Text {

@@ -1,16 +1,12 @@
 import tasks
 import server/scenarios { CommandResult, power_loss, read_file, remove_file, write_file }
-import ./shop { ask, baskets, refused, run_till, start_till, till, with_shop }
+import ./mishaps { stop }
+import ./shop { ask, baskets, refused, run_till, start_till, till, till_after, with_shop }
 
 with scenarios
 
 // Leaves basket 1-1 with a till that has been killed.
-fn abandon_basket() {
-  process = start_till("1")
-  for line in ["new", "12*10", "20"] { expect ask(process, line).starts_with("ok") }
-  process.signal(:kill)
-  _ = process.wait_for_exit(1s)
-}
+fn abandon_basket() { stop(till_after("1", "new, 12*10, 20")) }
 
 const recovered = CommandResult {
   stdout: "recovered and parked 1-1: 2 products, R$ 88,78\nlast change: scanned 1*20\n",

@@ -1,7 +1,9 @@
 import tasks
 import server/scenarios { CommandResult, read_file, write_file }
-import ./mishaps { kill_before, most_file_operations }
-import ./shop { ask, baskets, park_three_carts, refused, run_till, start_till, till, with_shop }
+import ./mishaps { kill_before, most_file_operations, stop }
+import ./shop {
+  ask, baskets, park_three_carts, refused, run_till, start_till, till, till_after, with_shop,
+}
 
 with scenarios
 
@@ -9,10 +11,8 @@ test "the list tells a live till from a dead one" {
   with_shop(() => {
     expect baskets("list") == CommandResult {}
     park_three_carts()
-    (alive, dead) = (start_till("2"), start_till("3"))
-    expect ask(alive, "resume 2-1").starts_with("ok") and ask(dead, "resume 3-1").starts_with("ok")
-    dead.signal(:kill)
-    _ = dead.wait_for_exit(1s)
+    _alive = till_after("2", "resume 2-1")
+    stop(till_after("3", "resume 3-1"))
     write_file("shop/baskets/4-1.parked", "nonsense\n")
 
     expect baskets("list").stdout == """
@@ -68,8 +68,7 @@ test "a list that's made during a join doesn't count the items twice" {
 
 test "a basket that's being closed isn't taken for an old copy" {
   with_shop(() => {
-    process = start_till("1")
-    for line in ["new", "30"] { expect ask(process, line).starts_with("ok") }
+    process = till_after("1", "new, 30")
     (listed, reply) = simulate(only: [], () => {
       tasks.all(() => baskets("list"), () => ask(process, "close"))
     })
@@ -105,9 +104,7 @@ fn all_said() -> Text {
 test "wherever a close is cut off, a sale that stands is shown with no total but its receipt's" {
   operation = each(1..=most_file_operations)
   with_shop(() => {
-    process = start_till("1")
-    for line in ["new", "5*10"] { expect ask(process, line).starts_with("ok") }
-    was_killed = kill_before(operation, process, "close")
+    was_killed = kill_before(operation, till_after("1", "new, 5*10"), "close")
     write_file("shop/prices.csv", "code;name;from;price\n10;Leite;1;6\n")
 
     said = all_said()

@@ -3,7 +3,7 @@ import tasks
 import unix
 import server/scenarios { CommandResult, read_file, remove_file, run_command, write_file }
 import ./mishaps { most_file_operations }
-import ./shop { ask, baskets, refused, run_till, start_till, till, with_shop }
+import ./shop { ask, baskets, idle_till, refused, run_till, start_till, till, with_shop }
 
 with scenarios
 
@@ -66,7 +66,7 @@ test "a till needs a store, and a name of its own" {
   with_shop(() => {
     expect run_command("--store shoop till 1") == refused("shoop has no price list yet")
     expect baskets("till ../1").exit_code == 2
-    expect ask(start_till("1"), "help") == "ok"
+    _running = idle_till("1")
     expect run_till("1", "new") == refused("till 1 is already running")
   })
 }

@@ -1,6 +1,6 @@
 import tasks
 import server/scenarios { write_file }
-import ./shop { ask, park_three_carts, run_till, start_till, till, with_shop }
+import ./shop { ask, park_three_carts, run_till, start_till, till, till_after, with_shop }
 
 with scenarios
 
@@ -24,7 +24,7 @@ test "three carts are paid for at one till, at the case prices that they reach t
 test "only a parked basket can be joined, and only once" {
   with_shop(() => {
     park_three_carts()
-    expect ask(start_till("3"), "resume 3-1").starts_with("ok")
+    _rival = till_after("3", "resume 3-1")
     process = start_till("1")
     expect ask(process, "join 2-1") == "refused: there's no basket at this till"
     expect ask(process, "resume 1-1").starts_with("ok")
