@@ -1,7 +1,7 @@
 // Sells sealed cases and mixed flavors through the real main.
-import server/scenarios { CommandResult, write_file }
+import server/scenarios { CommandResult }
 import ./mishaps { stop }
-import ./shop { ask, baskets, refused, run_till, till, till_after, with_shop }
+import ./shop { ask, baskets, put_in_force, refused, run_till, till, till_after, with_prices }
 
 with scenarios
 
@@ -31,17 +31,7 @@ const later_list = """
   122;Suco caju fardo;;;4*22
   """
 
-fn put_in_force(list: Str) -> CommandResult {
-  write_file("new.csv", list)
-  baskets("prices new.csv")
-}
-
-fn with_cases(scene: fn()) {
-  with_shop(() => {
-    expect put_in_force(case_list) == CommandResult { stdout: "5 products priced\n" }
-    scene()
-  })
-}
+fn with_cases(scene: fn()) { with_prices(case_list, scene) }
 
 test "cases and flavors from two tills count together, and a later list leaves the receipt alone" {
   with_cases(() => {

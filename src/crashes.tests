@@ -1,10 +1,10 @@
 // Kills tills, cuts the power and breaks the disk in the middle of each command, and of recovery.
-import server/scenarios { HostProcess, power_loss, write_file }
+import server/scenarios { HostProcess, power_loss }
 import ./mishaps {
   distinct_kill_points, is_confirmed, kill_before, most_file_operations, recover_all, shown_counts,
   shown_discount, stop,
 }
-import ./shop { baskets, idle_till, till, till_after, with_shop }
+import ./shop { baskets, idle_till, put_in_force, till, till_after, with_shop }
 
 with scenarios
 
@@ -115,8 +115,8 @@ test "whatever fails during recovery, it can be run again" {
 
 // Till 1 has basket 1-1, with sealed cases in it.
 fn open_with_cases() -> HostProcess {
-  write_file("cases.csv", "code;name;from;price;holds\n10;Leite;1;5;\n110;Caixa;;;12*10\n")
-  expect baskets("prices cases.csv").exit_code == 0
+  expect put_in_force("code;name;from;price;holds\n10;Leite;1;5;\n110;Caixa;;;12*10\n").exit_code
+    == 0
   till_after("1", "new, 5*10, 3*110")
 }
 

@@ -1,34 +1,16 @@
 // Takes agreed amounts off baskets through the real main.
-import server/scenarios { CommandResult, power_loss, read_file, write_file }
+import server/scenarios { CommandResult, power_loss, read_file }
 import ./mishaps { stop }
-import ./shop { baskets, run_till, till, till_after, with_shop }
+import ./shop {
+  baskets, milk_and_salt, put_in_force, run_till, till, till_after, with_prices, with_shop,
+}
 
 with scenarios
 
-const first_list = """
-  code;name;from;price;holds
-  10;Leite;1;5,49;
-  10;;12;4,99;
-  110;Leite caixa;;;12*10
-  30;Sal;1;2,15;
-  """
-
 const milk_only = "code;name;from;price\n10;Leite;1;6,00\n"
 
-fn put_in_force(list: Str) -> CommandResult {
-  write_file("new.csv", list)
-  baskets("prices new.csv")
-}
-
-fn with_first_list(scene: fn()) {
-  with_shop(() => {
-    expect put_in_force(first_list) == CommandResult { stdout: "3 products priced\n" }
-    scene()
-  })
-}
-
 test "the last discount stays through a park and a split, and is on the receipt for good" {
-  with_first_list(() => {
+  with_prices(milk_and_salt, () => {
     haggling = "discount 10, discount 64,18, discount 4,18, discount 64,19"
     haggled = """
       refused: an amount is written like 1234,50
@@ -78,7 +60,7 @@ test "the last discount stays through a park and a split, and is on the receipt 
 }
 
 test "a discount is cut to what the goods cost, applies whole again, and is removed by 0" {
-  with_first_list(() => {
+  with_prices(milk_and_salt, () => {
     expect till("3", "new, 2*10, discount 8, void 10, total, 11*10, total, park") == [
       "ok started 3-1",
       "ok 2 x Leite: 2 in the basket at 5,49",
@@ -108,7 +90,7 @@ test "a discount is cut to what the goods cost, applies whole again, and is remo
 }
 
 test "a basket that has no total is refused any discount" {
-  with_first_list(() => {
+  with_prices(milk_and_salt, () => {
     _ = till("2", "new, 30")
     expect put_in_force(milk_only).exit_code == 0
     stdout = """
@@ -123,7 +105,7 @@ test "a basket that has no total is refused any discount" {
 }
 
 test "a discount outlasts an unpacking and an empty basket, and the till's next basket has none" {
-  with_first_list(() => {
+  with_prices(milk_and_salt, () => {
     lines = "new, 110, discount 1, unpack 110, void 12*10, total, discount 0,01, 30, park, new, 30"
     expect run_till("1", lines).stdout.lines()[5..8]
       == ["TOTAL R$ 0,00", "ok basket 1-1 is still open", "refused: the goods cost only R$ 0,00"]
@@ -133,7 +115,7 @@ test "a discount outlasts an unpacking and an empty basket, and the till's next 
 }
 
 test "recovery keeps a discount, and names it" {
-  with_first_list(() => {
+  with_prices(milk_and_salt, () => {
     stop(till_after("1", "new, 110, discount 4,18"))
     if each(false, true) { power_loss() }
     expect baskets("list").stdout == "1-1  abandoned by till 1  1 product, R$ 55,70\n"
@@ -143,7 +125,7 @@ test "recovery keeps a discount, and names it" {
 }
 
 test "a join adds the discounts, whichever basket is in hand, until another is typed" {
-  with_first_list(() => {
+  with_prices(milk_and_salt, () => {
     _ = till("1", "new, 110, discount 5")
     _ = till("2", "new, 2*30, discount 0,30")
     (target, source) = each(("1-1", "2-1"), ("2-1", "1-1"))
@@ -157,7 +139,7 @@ test "a join adds the discounts, whichever basket is in hand, until another is t
 }
 
 test "a split that's joined back either way round has its whole discount, once" {
-  with_first_list(() => {
+  with_prices(milk_and_salt, () => {
     expect till("1", "new, 110, 30, discount 10, split 110")[4..6]
       == ["left in 1-1: 1 product, R$ 0,00", "ok split off and parked 1-2: 1 product, R$ 59,88"]
     _ = till("2", "{each("resume 1-1, join 1-2", "resume 1-2, join 1-1")}, close 52,03")
@@ -177,7 +159,7 @@ test "a join whose discounts can't be added leaves both baskets as they were" {
 }
 
 test "a sale with no discount has the events that it had before there were any" {
-  with_first_list(() => {
+  with_prices(milk_and_salt, () => {
     _ = till("1", "new, 30, park, new, 30, join 1-1, close")
     expect (read_file("shop/finished/1-2") else "").lines() == [
       "7d4e0be4 basket 1-2",

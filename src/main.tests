@@ -1,16 +1,7 @@
 import server/scenarios { check_all_or_nothing, read_file, write_file }
-import ./shop { baskets, price_list, refused, till, with_shop }
+import ./shop { baskets, price_list, put_in_force, refused, till, with_shop }
 
 with scenarios
-
-test "a list with a mistake leaves the old prices in force" {
-  with_shop(() => {
-    write_file("new.csv", "code;name;from;price\n10;Leite;1;five\n")
-    expect baskets("prices new.csv")
-      == refused("the price list can't be used: line 2: a price is written like 1234,50")
-    expect read_file("shop/prices.csv") == price_list
-  })
-}
 
 test "whatever fails, the prices are the old ones or the new ones" {
   with_shop(() => {
@@ -26,12 +17,18 @@ test "a wrong command line exits with 2, and a file that can't be read with 3" {
   })
 }
 
-fn check_is_refused(list: Str, reason: Str) {
+fn check_list_is_refused(list: Str, reason: Str) {
   with_shop(() => {
-    write_file("new.csv", list)
-    expect baskets("prices new.csv") == refused("the price list can't be used: {reason}")
+    expect put_in_force(list) == refused("the price list can't be used: {reason}")
     expect read_file("shop/prices.csv") == price_list
   })
+}
+
+test "a list with a mistake leaves the old prices in force" {
+  check_list_is_refused(
+    "code;name;from;price\n10;Leite;1;five\n",
+    "line 2: a price is written like 1234,50",
+  )
 }
 
 fn unknown(column: Str) -> Text {
@@ -39,22 +36,25 @@ fn unknown(column: Str) -> Text {
 }
 
 test "a list with a misspelled column is refused" {
-  check_is_refused("code;name;from;price;Mix\n21;Uva;1;3,20;suco\n21;;6;2,90;\n", unknown("Mix"))
+  check_list_is_refused(
+    "code;name;from;price;Mix\n21;Uva;1;3,20;suco\n21;;6;2,90;\n",
+    unknown("Mix"),
+  )
 }
 
 test "a list with text in a column that has no heading is refused" {
-  check_is_refused(
+  check_list_is_refused(
     "code;name;from;price;\n21;Uva;1;3,20;\n22;Caju;1;3,50;suco\n",
     "line 3: a column with no heading has to be empty",
   )
 }
 
 test "the first unknown column is named, even if another is missing or repeated" {
-  check_is_refused("name; Code ;from;price;note;note\nSal;30;1;2;;\n", unknown("Code"))
+  check_list_is_refused("name; Code ;from;price;note;note\nSal;30;1;2;;\n", unknown("Code"))
 }
 
 test "a column can't be repeated with other spaces around it" {
-  check_is_refused(
+  check_list_is_refused(
     "code;name;from;price;holds; holds\n10;Leite;1;5;;\n110;Caixa;1;5;;12*10\n",
     "two columns have the same name, on line 1",
   )
@@ -72,18 +72,18 @@ fn broken_at(line: Int) -> Text {
 }
 
 test "a list whose stray quote would swallow rows is refused" {
-  check_is_refused(
+  check_list_is_refused(
     "code;name;from;price\n10;\"Cano;1;3\n10;;3;2\n20;Cano 3/4\";1;30\n",
     broken_at(2),
   )
 }
 
 test "a line break is named where its row begins, even in a heading or after blank lines" {
-  check_is_refused("\ncode;name;from;price;\"mix\n\"\n10;Sal;1;3;\n", broken_at(2))
-  check_is_refused("code;name;from;price\n\n\n10;\"Cano;1;3\n20;\"Sal\";1;2\n", broken_at(4))
+  check_list_is_refused("\ncode;name;from;price;\"mix\n\"\n10;Sal;1;3;\n", broken_at(2))
+  check_list_is_refused("code;name;from;price\n\n\n10;\"Cano;1;3\n20;\"Sal\";1;2\n", broken_at(4))
 }
 
 test "a bad quote isn't taken for a line break in the row above" {
   top = "code;name;from;price\n10;Sal;1;3\n\n"
-  check_is_refused("{top}20;\"Cano;1;3\n30;Uva;1;3\n", "a quote isn't closed, on line 4")
+  check_list_is_refused("{top}20;\"Cano;1;3\n30;Uva;1;3\n", "a quote isn't closed, on line 4")
 }

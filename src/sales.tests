@@ -1,7 +1,7 @@
 // Compares whole sales with a model that knows nothing about tills, baskets or files.
 import tasks
-import server/scenarios { write_file }
-import ./shop { baskets, run_till, till, with_shop }
+import server/scenarios
+import ./shop { baskets, run_till, till, with_prices, with_shop }
 
 with scenarios
 
@@ -22,13 +22,7 @@ const shelves = """
   142;Suco caju fardo;;;;4*42
   """
 
-fn with_shelves(scene: fn()) {
-  with_shop(() => {
-    write_file("shelves.csv", shelves)
-    expect baskets("prices shelves.csv").exit_code == 0
-    scene()
-  })
-}
+fn with_shelves(scene: fn()) { with_prices(shelves, scene) }
 
 type Loose = milk | rice | salt | grape | cashew
 

@@ -1,5 +1,7 @@
 // A small shop on a simulated machine, for the tests that run the real main.
-import server/scenarios { CommandResult, HostProcess, becomes_true, run_command, start_command }
+import server/scenarios {
+  CommandResult, HostProcess, becomes_true, run_command, start_command, write_file,
+}
 import ./main
 
 pub const price_list = """
@@ -12,14 +14,31 @@ pub const price_list = """
   30;Sal 1 kg;1;2,15
   """
 
-pub fn with_shop(scene: fn()) {
-  scenarios.run(main.main, autostart: false, files: [("list.csv", price_list)], () => {
-    expect baskets("prices list.csv") == CommandResult { stdout: "3 products priced\n" }
+pub const milk_and_salt = """
+  code;name;from;price;holds
+  10;Leite;1;5,49;
+  10;;12;4,99;
+  110;Leite caixa;;;12*10
+  30;Sal;1;2,15;
+  """
+
+pub fn with_shop(scene: fn()) { with_prices(price_list, scene) }
+
+// Runs a scene in a new store, which has this list in force.
+pub fn with_prices(list: Str, scene: fn()) {
+  codes = Set.of(list.lines()[1..].map(row => Text(row.cut(';').0)))
+  scenarios.run(main.main, autostart: false, files: [("list.csv", list)], () => {
+    expect baskets("prices list.csv") == CommandResult { stdout: "{codes.size} products priced\n" }
     scene()
   })
 }
 
 pub fn baskets(arguments: Str) -> CommandResult { run_command("--store shop {arguments}") }
+
+pub fn put_in_force(list: Str) -> CommandResult {
+  write_file("new.csv", list)
+  baskets("prices new.csv")
+}
 
 // Runs a till on these lines, which are separated by commas.
 pub fn run_till(name: Str, lines: Str) -> CommandResult {

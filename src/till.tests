@@ -3,7 +3,9 @@ import tasks
 import unix
 import server/scenarios { CommandResult, read_file, remove_file, run_command, write_file }
 import ./mishaps { most_file_operations }
-import ./shop { ask, baskets, idle_till, refused, run_till, start_till, till, with_shop }
+import ./shop {
+  ask, baskets, idle_till, put_in_force, refused, run_till, start_till, till, with_shop,
+}
 
 with scenarios
 
@@ -53,8 +55,7 @@ test "a running till follows the price list" {
     expect ask(process, "new") == "ok started 1-1"
     expect ask(process, "30") == "ok 1 x Sal 1 kg: 1 in the basket at 2,15"
 
-    write_file("new.csv", "code;name;from;price\n10;Leite 1 L;1;6\n")
-    expect baskets("prices new.csv").exit_code == 0
+    expect put_in_force("code;name;from;price\n10;Leite 1 L;1;6\n").exit_code == 0
     expect ask(process, "10") == "ok 1 x Leite 1 L: 1 in the basket at 6,00"
     expect ask(process, "total") == "refused: 30 isn't on the price list"
     expect ask(process, "void 30") == "ok voided 1 of 30: 0 in the basket"
