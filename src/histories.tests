@@ -31,7 +31,7 @@ fn Action.line(self) -> Text {
   }
 }
 
-fn open_for_business() -> Model {
+fn park_two_carts() -> Model {
   _ = till("1", "new, 5*10, 30")
   _ = till("2", "new, 7*10")
   Model { carts: Map.of_pairs([("1-1", Cart { milk: 5, salt: 1 }), ("2-1", Cart { milk: 7 })]) }
@@ -121,7 +121,7 @@ fn Model.attempt(edit self, id: Str, action: Action, crash: Crash) -> Bool {
 // that comes after the reply.
 fn crashes_in(action: Action) -> List<Crash> {
   operations = distinct_kill_points("a first {action}", operation => {
-    _ = open_for_business()
+    _ = park_two_carts()
     interrupt("1-1", action, operation)
   })
 
@@ -142,7 +142,7 @@ test "a join or a split that's undone is tried again, with a crash in each" {
   action = each(Action.join("2-1"), Action.split)
   (first, second) = (each(crashes_in(action)), each(crashes_in(action)))
   with_shop(() => {
-    var model = open_for_business()
+    var model = park_two_carts()
     if model.attempt("1-1", action, first) { return }
     _ = model.attempt("1-1", action, second)
     model.check_out()
@@ -153,7 +153,7 @@ test "a split is joined back either way round, with a crash in each" {
   set_time_limit(300s)
   (first, second) = (each(crashes_in(:split)), each(crashes_in(:join("2-1"))))
   with_shop(() => {
-    var model = open_for_business()
+    var model = park_two_carts()
     if not model.attempt("1-1", :split, first) { return }
     (target, source) = each(("1-1", "1-2"), ("1-2", "1-1"))
     _ = model.attempt(target, :join(source), second)
@@ -185,7 +185,7 @@ fn Model.action_for(self, id: Str, turn: Turn) -> Action? {
 test "any steps, with a crash in each, leave every item in exactly one basket" (turns: Turns) {
   set_time_limit(300s)
   with_shop(() => {
-    var model = open_for_business()
+    var model = park_two_carts()
     for turn in turns {
       ids = model.open_ids()
       id = ids[Int(turn.basket) % ids.size]
