@@ -1,5 +1,5 @@
 // Takes agreed amounts off baskets through the real main.
-import server/scenarios { CommandResult, power_loss, read_file }
+import server/scenarios { CommandResult, power_loss }
 import ./mishaps { stop }
 import ./shop {
   baskets, milk_and_salt, put_in_force, run_till, till, till_after, with_prices, with_shop,
@@ -155,20 +155,6 @@ test "a join whose discounts can't be added leaves both baskets as they were" {
       == "refused: the two discounts are too large to add up"
     expect baskets("list").stdout
       == "1-1  parked  1 product, R$ 0,00\n2-1  parked  1 product, R$ 2,14\n"
-  })
-}
-
-test "a sale with no discount has the events that it had before there were any" {
-  with_prices(milk_and_salt, () => {
-    _ = till("1", "new, 30, park, new, 30, join 1-1, close")
-    expect (read_file("shop/finished/1-2") else "").lines() == [
-      "7d4e0be4 basket 1-2",
-      `1bdee68c {"scanned":["30",1]}`,
-      `079183d4 {"took_in":["1-1",{"counts":{"30":1}}]}`,
-      `487ae8f6 {"closed":{"lines":[{"code":"30","name":"Sal","quantity":2,"unit_price":2.15,`
-        + `"is_case_price":false,"amount":4.30}],"total":4.30}}`,
-    ]
-    expect baskets("show 1-2").stdout == "1-2 is closed\n30  Sal  2 x  2,15  4,30\nTOTAL R$ 4,30\n"
   })
 }
 

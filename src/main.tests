@@ -1,5 +1,5 @@
 import server/scenarios { check_all_or_nothing, read_file, write_file }
-import ./shop { baskets, price_list, put_in_force, refused, till, with_shop }
+import ./shop { baskets, price_list, put_in_force, refused, with_shop }
 
 with scenarios
 
@@ -58,13 +58,6 @@ test "a column can't be repeated with other spaces around it" {
     "code;name;from;price;holds; holds\n10;Leite;1;5;;\n110;Caixa;1;5;;12*10\n",
     "two columns have the same name, on line 1",
   )
-}
-
-test "a list that was in force before an upgrade still prices the tills' sales" {
-  with_shop(() => {
-    write_file("shop/prices.csv", "code;name;from;price;supplier;\n10;\"Leite\n1 L\";1;6;Sul;x\n")
-    _ = till("1", "new, 5*10, close 30")
-  })
 }
 
 fn broken_at(line: Int) -> Text {

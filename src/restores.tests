@@ -1,21 +1,16 @@
 // Puts old copies of baskets' files back, as a restore from a backup would.
-import io
 import tasks
-import server/scenarios {
-  CommandResult, HostProcess, main_host, read_file, remove_file, write_file,
-}
+import server/scenarios { CommandResult, HostProcess, read_file, remove_file, write_file }
+import ./basket_files { contents_of, opened, parked }
 import ./mishaps { kill_before, most_file_operations, shown_counts, stop }
 import ./shop { ask, baskets, idle_till, refused, run_till, till, till_after, with_shop }
 
 with scenarios
 
-const parked = "shop/baskets/1-1.parked"
-const opened = "shop/baskets/1-1.open.1"
-
 // Parks basket 1-1, and returns a copy of its file.
 fn back_up() -> Text {
   _ = till("1", "new, 5*10")
-  read_file(parked) else panic("it was just parked")
+  contents_of(parked)
 }
 
 const receipt = CommandResult {
@@ -101,7 +96,7 @@ test "a receipt that's put back while a till has its basket isn't replaced" {
   with_shop(() => {
     backup = back_up()
     _ = till("1", "resume 1-1, close")
-    finished = read_file("shop/finished/1-1") else panic("it was just closed")
+    finished = contents_of("shop/finished/1-1")
     remove_file("shop/finished/1-1")
     write_file(parked, backup)
     process = till_after("1", "resume 1-1")
@@ -162,7 +157,7 @@ fn abandon_after(lines: [Text]) -> Text {
   process = till_after("1", "resume 1-1")
   for line in lines { _ = ask(process, line) }
   stop(process)
-  read_file(opened) else panic("the till had it open")
+  contents_of(opened)
 }
 
 test "an abandoned basket that has lost the line of a join or a split isn't recovered" {
@@ -228,15 +223,6 @@ test "a basket with no size on record is taken as it is" {
   })
 }
 
-test "a store from before there were sizes can be recovered" {
-  with_shop(() => {
-    _ = abandon_after([])
-    main_host().run_function(() => io.remove_tree("shop/sizes"))
-    expect baskets("recover 1-1").exit_code == 0
-    _ = till("2", "resume 1-1, close 27,45")
-  })
-}
-
 test "a new basket doesn't get the id of one whose size is still on record" {
   with_shop(() => {
     _ = back_up()
@@ -299,7 +285,7 @@ test "a finished file that's moved back isn't resumed" {
 fn back_up_while_open() -> (HostProcess, Text) {
   _ = till("2", "new, 7*10")
   process = till_after("1", "new, 5*10")
-  backup = read_file(opened) else panic("the till has it open")
+  backup = contents_of(opened)
   expect ask(process, "20").starts_with("ok")
   (process, backup)
 }

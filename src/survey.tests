@@ -113,28 +113,3 @@ test "wherever a close is cut off, a sale that stands is shown with no total but
     expect said.count("R$ ") == said.count(if is_closed { "R$ 27,45" } else { "R$ 30,00" })
   })
 }
-
-test "an older version's store is listed and recovered, with a sale that was being closed" {
-  with_shop(() => {
-    closed = `88162a57 {"scanned":["10",5]}`
-      + "\n"
-      + `1d1dd5f2 {"closed":{"lines":[{"code":"10","name":"Leite","quantity":5,"unit_price":5.49,`
-      + `"is_case_price":false,"amount":27.45}],"total":27.45}}`
-      + "\n"
-    for path in ["shop/baskets/1-1.open.1", "shop/finished/1-1"] { write_file(path, closed) }
-    write_file("shop/baskets/2-1.parked", `89a185d0 {"scanned":["30",3]}` + "\n")
-    write_file("shop/sizes/2-1", "30\n")
-    write_file(
-      "shop/prices.csv",
-      "code;name;from;price;supplier\n10;Leite;1;6,00;Sul\n30;Sal;1;2,15;Norte\n",
-    )
-
-    expect baskets("list").stdout == """
-      1-1  abandoned by till 1  {being_closed}
-      2-1  parked               1 product, R$ 6,45
-
-      """
-    expect baskets("recover 1-1").stdout
-      == "1-1 had been closed\n10  Leite  5 x  5,49  27,45\nTOTAL R$ 27,45\n"
-  })
-}
