@@ -138,6 +138,39 @@ test "a join adds the discounts, whichever basket is in hand, until another is t
   })
 }
 
+test "two discounted baskets reach a case price together, and are joined and closed only once" {
+  with_prices(milk_and_salt, () => {
+    parking = """
+      refused: 99 isn't on the price list
+      refused: there's no basket at this till
+      ok started 1-1
+      ok 5 x Leite: 5 in the basket at 5,49
+      ok R$ 1,00 off 1-1: 1 product, R$ 26,45
+      refused: park or close 1-1 first
+      ok parked 1-1
+
+      """
+    expect run_till("1", "99, 10, new, 5*10, discount 1, new")
+      == CommandResult { exit_code: 1, stdout: parking }
+
+    paying = """
+      ok started 2-1
+      ok 7 x Leite: 7 in the basket at 5,49
+      ok R$ 0,20 off 2-1: 1 product, R$ 38,23
+      ok joined 1-1 into 2-1: 1 product, R$ 58,68
+      refused: 1-1 was joined into 2-1
+      10  Leite  12 x  4,99  59,88  case price
+      DISCOUNT R$ 1,20
+      TOTAL R$ 58,68
+      ok closed 2-1
+      refused: 2-1 is already closed
+
+      """
+    expect run_till("2", "new, 7*10, discount 0,20, join 1-1, join 1-1, close 58,68, resume 2-1")
+      == CommandResult { exit_code: 1, stdout: paying }
+  })
+}
+
 test "a split that's joined back either way round has its whole discount, once" {
   with_prices(milk_and_salt, () => {
     expect till("1", "new, 110, 30, discount 10, split 110")[4..6]

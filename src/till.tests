@@ -4,7 +4,8 @@ import unix
 import server/scenarios { CommandResult, read_file, remove_file, run_command, write_file }
 import ./mishaps { most_file_operations }
 import ./shop {
-  ask, baskets, idle_till, put_in_force, refused, run_till, start_till, till, with_shop,
+  ask, baskets, idle_till, milk_and_salt, put_in_force, refused, run_till, start_till, till,
+  with_prices, with_shop,
 }
 
 with scenarios
@@ -45,6 +46,25 @@ test "a till carries on after a refusal, and then exits with 1" {
 
       """
     expect run_till("1", "10, new, new, 99, void 10, pay, park, park")
+      == CommandResult { exit_code: 1, stdout }
+  })
+}
+
+test "too many to count stops a scan, and too many to add up stops only the total" {
+  with_prices(milk_and_salt, () => {
+    most = Int.max_value()
+    stdout = """
+      ok started 3-1
+      refused: that's too many of 110 to count
+      ok {most} x Sal: {most} in the basket at 2,15
+      refused: that's too many of 30 to count
+      refused: there are too many of 30 to add up
+      ok voided {most} of 30: 0 in the basket
+      TOTAL R$ 0,00
+      ok closed 3-1
+
+      """
+    expect run_till("3", "new, {most}*110, {most}*30, 30, total, void {most}*30, close")
       == CommandResult { exit_code: 1, stdout }
   })
 }
