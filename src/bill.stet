@@ -1,7 +1,6 @@
 // Works out a basket's itemized total. Every bill is made afresh from the counts, the price list
 // and the discount.
 import json { Json }
-import unicode
 import ./basket { Basket, Unpacking }
 import ./items {
   Code, Items, Quantity, sum_after_two_changes, sum_of_alike, sum_of_joined, sum_of_part,
@@ -329,23 +328,4 @@ pub proof fn unpacking_keeps_total(
   prove after.count(sealed) - before.count(sealed) == -unpacking.cases
   prove after.count(loose) - before.count(loose) == unpacking.units
   prove after.sum(code => cost(list, before, code)) == total_cost(list, before)
-}
-
-pub fn Bill.itemize(self) -> Text {
-  rows = @lines.map(line => line.cells())
-  table = unicode.format_table(rows, [:left, :left, :right, :right, :right])
-  discount_line = if @discount > 0 { "DISCOUNT R$ {money.format(@discount)}\n" } else { "" }
-  "{table}{discount_line}TOTAL R$ {money.format(@total)}"
-}
-
-fn Line.cells(self) -> List<Text> {
-  var cells: List<Text> = [
-    @code,
-    @name,
-    "{@quantity} x",
-    money.format(@unit_price),
-    money.format(@amount),
-  ]
-  if @is_case_price { cells.push("case price") }
-  cells
 }

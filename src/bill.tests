@@ -1,3 +1,5 @@
+import ./wording { itemize }
+
 fn price_list() -> PriceList {
   prices.parse("code;name;from;price\n10;Leite 1 L;1;5,49\n10;;12;4,99\n20;Feijão 30 kg;1;215\n")
 }
@@ -5,12 +7,12 @@ fn price_list() -> PriceList {
 fn basket_of(scans: [(Code, Quantity)]) -> Items { Items { counts: Map.of_pairs(scans) } }
 
 test "a bill has a line for each product, in order of code" {
-  expect make(price_list(), basket_of([("20", 5), ("10", 12)])).itemize() == """
+  expect itemize(make(price_list(), basket_of([("20", 5), ("10", 12)]))) == """
     10  Leite 1 L     12 x    4,99     59,88  case price
     20  Feijão 30 kg   5 x  215,00  1.075,00
     TOTAL R$ 1.134,88
     """
-  expect make(price_list(), Items {}).itemize() == "TOTAL R$ 0,00"
+  expect itemize(make(price_list(), Items {})) == "TOTAL R$ 0,00"
 }
 
 test "there's no total if a product has no price, or the sum can't be held" {
@@ -35,7 +37,7 @@ fn juices() -> PriceList {
 }
 
 test "a mix is counted together, and each product goes by its own rows" {
-  expect make(juices(), basket_of([("22", 2), ("10", 4), ("21", 4)])).itemize() == """
+  expect itemize(make(juices(), basket_of([("22", 2), ("10", 4), ("21", 4)]))) == """
     10  Leite  4 x  5,49  21,96
     21  Uva    4 x  2,90  11,60  case price
     22  Caju   2 x  3,50   7,00
@@ -73,12 +75,12 @@ fn with_cases() -> PriceList {
 
 test "cases of several sizes count together with loose units" {
   expect make(with_cases(), basket_of([("112", 1), ("10", 5)])).total == 84.83
-  expect make(with_cases(), basket_of([("106", 1), ("10", 5)])).itemize() == """
+  expect itemize(make(with_cases(), basket_of([("106", 1), ("10", 5)]))) == """
     10   Leite  5 x   5,49  27,45
     106  Fardo  1 x  32,94  32,94
     TOTAL R$ 60,39
     """
-  expect make(with_cases(), basket_of([("106", 1), ("112", 2)])).itemize() == """
+  expect itemize(make(with_cases(), basket_of([("106", 1), ("112", 2)]))) == """
     106  Fardo  1 x  29,94   29,94  case price
     112  Caixa  2 x  59,88  119,76  case price
     TOTAL R$ 149,70
@@ -93,7 +95,7 @@ test "a case whose units or price can't be held is refused" {
 }
 
 test "a discount comes off after case prices, and changes no product's line" {
-  expect make(price_list(), basket_of([("20", 5), ("10", 12)]), 1004.88).itemize() == """
+  expect itemize(make(price_list(), basket_of([("20", 5), ("10", 12)]), 1004.88)) == """
     10  Leite 1 L     12 x    4,99     59,88  case price
     20  Feijão 30 kg   5 x  215,00  1.075,00
     DISCOUNT R$ 1.004,88
@@ -103,7 +105,7 @@ test "a discount comes off after case prices, and changes no product's line" {
 
 test "no more comes off than the goods cost" {
   discount: Price = money.Reais.units(each(549, 550, Int.max_value()))
-  expect make(price_list(), basket_of([("10", 1)]), discount).itemize()
+  expect itemize(make(price_list(), basket_of([("10", 1)]), discount))
     == "10  Leite 1 L  1 x  5,49  5,49\nDISCOUNT R$ 5,49\nTOTAL R$ 0,00"
-  expect make(price_list(), Items {}, discount).itemize() == "TOTAL R$ 0,00"
+  expect itemize(make(price_list(), Items {}, discount)) == "TOTAL R$ 0,00"
 }

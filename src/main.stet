@@ -10,6 +10,7 @@ import ./store { Store }
 import ./supervisor
 import ./survey
 import ./till
+import ./wording
 
 // Nothing else may replace a file, since that could be a receipt.
 claim never uses io.save except [
@@ -44,7 +45,7 @@ fn run(folder: Path, command: Command) -> u8 {
   match command {
     :prices(file) => {
       list = price_file.install(folder, io.read(file.path()))
-      io.write_stdout("{price_file.count_products(list.size())} priced\n")
+      io.write_stdout("{wording.count_products(list.size())} priced\n")
     }
     :till(name) => if not till.run(Store.open(folder), name) { return exit_refused }
     :list => io.write_stdout(survey.list(Store.open(folder)))

@@ -4,7 +4,6 @@ import io
 import ./basket { Unpacking }
 import ./bill { Bill }
 import ./items { Code, Items, Quantity }
-import ./money
 import ./prices { Price, PriceList }
 import ./refusal { Refused }
 
@@ -122,25 +121,6 @@ pub fn PriceFile.bill_for(edit self, items: Items, discount: Price) -> Bill {
   bill.make(@list, items, discount) catch bill.Problem(problem) {
     fail Refused { reason: problem.message() }
   }
-}
-
-// For a reply to a change that's already made, which mustn't turn into a refusal for want of a
-// price.
-pub fn PriceFile.summarize(edit self, items: Items, discount: Price) -> Text {
-  priced = @bill_for(items, discount) catch Refused(refused) {
-    return "{count_products(items.counts.size)}, no total: {refused.reason}"
-  }
-
-  summarize_bill(priced)
-}
-
-pub fn summarize_bill(priced: Bill) -> Text {
-  "{count_products(priced.lines.size)}, R$ {money.format(priced.total)}"
-}
-
-// It has no thousands separator, since in Brazil 2,000 reads as two.
-pub fn count_products(count: Size) -> Text {
-  if count == 1 { "1 product" } else { "{count} products" }
 }
 
 fn parse(contents: [u8]) -> PriceList {

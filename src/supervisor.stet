@@ -6,6 +6,7 @@ import ./price_file { PriceFile }
 import ./refusal { Refused }
 import ./store { Store }
 import ./transfer
+import ./wording
 
 // From now on, the umask holds back only users outside the group. With a chmod after each new
 // folder, a crash in between would leave one that shuts the tills out for good.
@@ -53,12 +54,12 @@ pub fn recover(store: Store, id: BasketId) -> Text {
   match copy basket.journal.basket.ending {
     some(:closed(receipt)) => {
       basket.finish_filing()
-      "{id} had been closed\n{receipt.itemize()}\n"
+      "{id} had been closed\n{wording.itemize(receipt)}\n"
     }
     some(:joined_into(_)) => fail Refused { reason: "{id} is finished" }
     none => {
       var prices = PriceFile.in_store(store.folder)
-      summary = prices.summarize(basket.items(), basket.discount())
+      summary = wording.summarize(edit prices, basket.items(), basket.discount())
       basket.park()
       "{settled}recovered and parked {id}: {summary}\nlast change: {last_change}\n"
     }

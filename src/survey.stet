@@ -8,6 +8,7 @@ import ./price_file { PriceFile }
 import ./refusal { Refused }
 import ./store { Store }
 import ./traces { Traces }
+import ./wording
 
 data Sighting { entry: Entry, is_abandoned: Bool, traces: Traces, contents: List<u8> }
 
@@ -41,12 +42,12 @@ pub fn show(store: Store, id: BasketId) -> Text {
   if seen.entry.place is :joining(_) | :splitting(_) { fail store.explain_absence(id) }
   found = seen.unpaid_basket(store)
   var prices = PriceFile.in_store(store.folder)
-  "{id} is {seen.status()}\n{prices.bill_for(found.items, found.discount).itemize()}\n"
+  "{id} is {seen.status()}\n{wording.itemize(prices.bill_for(found.items, found.discount))}\n"
 }
 
 fn describe_ending(id: BasketId, ending: Ending) -> Text {
   match ending {
-    :closed(receipt) => "{id} is closed\n{receipt.itemize()}\n"
+    :closed(receipt) => "{id} is closed\n{wording.itemize(receipt)}\n"
     :joined_into(target) => "{id} was joined into {target}\n"
   }
 }
@@ -105,7 +106,7 @@ fn Sighting.unpaid_basket(self, store: Store) -> Basket {
 
 fn Sighting.summarize(self, store: Store, edit prices: PriceFile) -> Text {
   found = @unpaid_basket(store)
-  prices.summarize(found.items, found.discount)
+  wording.summarize(edit prices, found.items, found.discount)
 }
 
 fn Sighting.status(self) -> Text {

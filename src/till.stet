@@ -15,6 +15,7 @@ import ./refusal { Refused }
 import ./request { Request }
 import ./store { Store }
 import ./transfer
+import ./wording
 
 unique type Till { store: Store, name: TillName, prices: PriceFile, held: Held? = none }
 
@@ -105,7 +106,7 @@ fn Till.answer(edit self, asked: Request) -> Text {
     :void(code, quantity) => @void(code, quantity)
     :unpack(code, cases) => @unpack(code, cases)
     :discount(amount) => @discount(amount)
-    :total => "{@bill().itemize()}\nok basket {@in_hand().entry.id} is still open"
+    :total => "{wording.itemize(@bill())}\nok basket {@in_hand().entry.id} is still open"
     :park => @park()
     :resume(id) => @resume(id)
     :join(id) => @join(id)
@@ -228,13 +229,13 @@ fn Till.discount(edit self, amount: Price) -> Text {
   }
 
   @in_hand().commit(:discounted(amount))
-  "ok R$ {money.format(amount)} off {@in_hand().entry.id}: {price_file.summarize_bill(priced)}"
+  "ok R$ {money.format(amount)} off {@in_hand().entry.id}: {wording.summarize_bill(priced)}"
 }
 
 fn Till.bill(edit self) -> Bill { @prices.bill_for(@in_hand().items(), @in_hand().discount()) }
 
 fn Till.summarize(edit self) -> Text {
-  @prices.summarize(@in_hand().items(), @in_hand().discount())
+  wording.summarize(edit @prices, @in_hand().items(), @in_hand().discount())
 }
 
 fn Till.park(edit self) -> Text {
@@ -253,7 +254,7 @@ fn Till.split(edit self, part: Items) -> Text {
   id = transfer.split(@store, @name, edit @in_hand(), part)
   """
     left in {@in_hand().entry.id}: {@summarize()}
-    ok split off and parked {id}: {@prices.summarize(part, discount: 0)}
+    ok split off and parked {id}: {wording.summarize(edit @prices, part, discount: 0)}
     """
 }
 
@@ -300,4 +301,6 @@ fn Till.close(edit self, paid: Reais?) -> Text {
   closing_reply(id, receipt)
 }
 
-fn closing_reply(id: BasketId, receipt: Bill) -> Text { "{receipt.itemize()}\nok closed {id}" }
+fn closing_reply(id: BasketId, receipt: Bill) -> Text {
+  "{wording.itemize(receipt)}\nok closed {id}"
+}
