@@ -4,17 +4,15 @@ import io
 import system
 import ./held { Held }
 import ./names { BasketId, TillName }
-import ./price_file
 import ./refusal { Refused }
 import ./store { Store }
 import ./supervisor
 import ./survey
 import ./till
-import ./wording
 
 // Nothing else may replace a file, since that could be a receipt.
 claim never uses io.save except [
-  price_file.install,
+  supervisor.install_prices,
   Store.next_id,
   Store.note_size,
   Held.finish_filing,
@@ -41,12 +39,8 @@ const exit_refused: u8 = 1
 const exit_io_failed: u8 = 3
 
 fn run(folder: Path, command: Command) -> u8 {
-  if command is :prices(_) | :recover(_) { supervisor.open_umask_to_group() }
   match command {
-    :prices(file) => {
-      list = price_file.install(folder, io.read(file.path()))
-      io.write_stdout("{wording.count_products(list.size())} priced\n")
-    }
+    :prices(file) => io.write_stdout(supervisor.install_prices(folder, io.read(file.path())))
     :till(name) => if not till.run(Store.open(folder), name) { return exit_refused }
     :list => io.write_stdout(survey.list(Store.open(folder)))
     :show(id) => io.write_stdout(survey.show(Store.open(folder), id))

@@ -1,32 +1,11 @@
 // The price list in the shared folder, which every till reads.
-import file_details
 import io
 import ./basket { Unpacking }
 import ./bill { Bill }
 import ./items { Code, Items, Quantity }
 import ./prices { Price, PriceList }
 import ./refusal { Refused }
-
-// Checks a list, and puts it in force at every till at once. The first list sets up the folder.
-pub fn install(store: Path, contents: [u8]) -> PriceList {
-  claim before io.save(_, saved, _) {
-    any prices.parse_new(checked) returned _ { checked == saved }
-  }
-
-  list = prices.parse_new(contents) catch invalid { fail unusable(invalid) }
-  io.make_folders(store)
-  path: Path = "{store}/prices.csv"
-  open_to_group(path)  // A save keeps the mode of the file that it replaces.
-  io.save(path, contents)
-  list
-}
-
-fn open_to_group(path: Path) {
-  found = file_details.metadata(path, follow: true) else return
-  wanted = found.mode | 0o060
-  if found.mode == wanted { return }  // It may be a colleague's, and then its mode can't be set.
-  file_details.set_metadata(io.open_to_write(path, create: false), mode: wanted)
-}
+import ./store { Store }
 
 pub type PriceFile {
   path: Path,
@@ -40,7 +19,7 @@ pub spec fn is_list_in(contents: [u8], list: PriceList) -> Bool {
   prices.parse(contents) returns parsed and identical(parsed, list)
 }
 
-pub fn PriceFile.in_store(store: Path) -> PriceFile { PriceFile { path: "{store}/prices.csv" } }
+pub fn PriceFile.in_store(store: Store) -> PriceFile { PriceFile { path: store.prices_path() } }
 
 // The file is read every time, or a till that had been on for longer would charge older prices than
 // its neighbor. Only the parsing is saved.
@@ -51,7 +30,7 @@ fn PriceFile.refresh(edit self) {
 
   contents = io.read(@path)
   if @contents != contents {
-    @list = parse(contents)
+    @list = prices.parse(contents) catch invalid { fail invalid.refusal() }
     @contents = contents
   }
 }
@@ -121,12 +100,4 @@ pub fn PriceFile.bill_for(edit self, items: Items, discount: Price) -> Bill {
   bill.make(@list, items, discount) catch bill.Problem(problem) {
     fail Refused { reason: problem.message() }
   }
-}
-
-fn parse(contents: [u8]) -> PriceList {
-  prices.parse(contents) catch invalid { fail unusable(invalid) }
-}
-
-fn unusable(invalid: prices.InvalidList) -> Refused {
-  Refused { reason: "the price list can't be used: {invalid.reason}" }
 }

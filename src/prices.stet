@@ -3,6 +3,7 @@ import csv
 import unicode
 import ./items { Code, Quantity }
 import ./money { Reais }
+import ./refusal { Refused }
 
 pub type Price = Reais where it >= 0
 
@@ -24,6 +25,10 @@ pub data Article { name: Str, units: Quantity, product_code: read Code, product:
 pub type Pool = mix(Text) | alone(Code)
 
 pub data InvalidList { reason: Text }
+
+pub fn InvalidList.refusal(self) -> Refused {
+  Refused { reason: "the price list can't be used: {@reason}" }
+}
 
 pub fn PriceList.size(self) -> Size { @products.size + @cases.size }
 

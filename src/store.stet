@@ -16,12 +16,21 @@ pub type Store { pub readonly folder: Path }
 
 // A mistyped folder is refused, or a till would work where no other can see its baskets.
 pub fn Store.open(folder: Path) -> Store {
-  if not io.exists("{folder}/prices.csv") {
+  store = Store { folder }
+  if not io.exists(store.prices_path()) {
     fail Refused { reason: "{folder.display()} has no price list yet" }
   }
 
+  store
+}
+
+// Makes the folder if it's new. Nobody else can open it until it has a price list.
+pub fn Store.set_up(folder: Path) -> Store {
+  io.make_folders(folder)
   Store { folder }
 }
+
+pub fn Store.prices_path(self) -> Path { "{@folder}/prices.csv" }
 
 // Returns a file that reserves the till's name until it's closed, or the process ends.
 pub fn Store.sign_in(self, till: TillName) -> io.File {

@@ -15,7 +15,7 @@ data Sighting { entry: Entry, is_abandoned: Bool, traces: Traces, contents: List
 // A line for each basket that isn't finished. It can't be refused, so that damage to one basket
 // goes in that basket's line, and doesn't hide the others.
 pub fn list(store: Store) -> Text fails io.Error {
-  var prices = PriceFile.in_store(store.folder), rows = List<List<Text>>()
+  var prices = PriceFile.in_store(store), rows = List<List<Text>>()
   for seen in look(store, _ => true) {
     summary = match seen.entry.place {
       :parked | :open(_) => seen.summarize(store, edit prices) catch Refused(refused) {
@@ -41,7 +41,7 @@ pub fn show(store: Store, id: BasketId) -> Text {
   traces.check_one_file(sightings.map(other => other.entry), seen.entry)
   if seen.entry.place is :joining(_) | :splitting(_) { fail store.explain_absence(id) }
   found = seen.unpaid_basket(store)
-  var prices = PriceFile.in_store(store.folder)
+  var prices = PriceFile.in_store(store)
   "{id} is {seen.status()}\n{wording.itemize(prices.bill_for(found.items, found.discount))}\n"
 }
 

@@ -29,7 +29,7 @@ pub fn run(store: Store, name: TillName) -> Bool {
     }
   }
 
-  var till = Till { store, name, prices: PriceFile.in_store(store.folder) }
+  var till = Till { store, name, prices: PriceFile.in_store(store) }
   sockets.receive_signals([:term, :int, :hup], signals => till.serve(signals))
 }
 
