@@ -1,12 +1,13 @@
-// Works out a basket's itemized total. Every bill is made afresh from the counts, the price list
-// and the discount.
+// Works out a basket's itemized total, as price_spec.stet defines it. Every bill is made afresh
+// from the counts, the price list and the discount.
 import json { Json }
-import ./basket { Basket, Unpacking }
-import ./items {
-  Code, Items, Quantity, sum_after_two_changes, sum_of_alike, sum_of_joined, sum_of_part,
-}
+import ./items { Code, Items, Quantity }
 import ./money
-import ./prices { Article, Case, Pool, Price, PriceList }
+import ./price_spec {
+  amount_due, cost, cost_at, deciding_count, is_listed, pool_count, pool_of, total_cost, units_in,
+  units_toward,
+}
+import ./prices { Article, Pool, Price, PriceList }
 
 pub data Line {
   code: Code,
@@ -30,62 +31,6 @@ pub fn Problem.message(self) -> Text {
     :too_large(code) => "there are too many of {code} to add up"
     :too_many(code) => "that's too many of {code} to count"
   }
-}
-
-// The loose product that a code is, or that it holds.
-pub spec fn loose_code(list: PriceList, code: Code) -> Code {
-  if list.products.has(code) { code } else { list.cases.get(code)?.product_code else code }
-}
-
-// How many units of that product are in one of `code`.
-pub spec fn units_in(list: PriceList, code: Code) -> Int {
-  if list.products.has(code) { 1 } else { list.cases.get(code)?.units else 1 }
-}
-
-pub spec fn is_listed(list: PriceList, code: Code) -> Bool {
-  list.products.has(loose_code(list, code))
-}
-
-spec fn pool_of(list: PriceList, code: Code) -> Pool? {
-  product = try list.products.get(loose_code(list, code))
-  if product.mix is some(mix) { :mix(mix) } else { :alone(loose_code(list, code)) }
-}
-
-// How many units one of `code` adds to a pool's count.
-spec fn units_toward(list: PriceList, pool: Pool, code: Code) -> Int {
-  if pool_of(list, code) == pool { units_in(list, code) } else { 0 }
-}
-
-spec fn pool_count(list: PriceList, items: Items, pool: Pool) -> Int {
-  items.sum(code => units_toward(list, pool, code))
-}
-
-// The count that picks the price of `code` in a basket.
-pub spec fn deciding_count(list: PriceList, items: Items, code: Code) -> Int {
-  pool = pool_of(list, code) else return 0
-  pool_count(list, items, pool)
-}
-
-// What one of `code` costs at that count, in centavos.
-pub spec fn cost_at(list: PriceList, code: Code, count: Int) -> Int {
-  product = list.products.get(loose_code(list, code)) else return 0
-
-  // No row is from more than an Int holds.
-  units_in(list, code) * product.unit_price(min(max(count, 0), Int.max_value())).units
-}
-
-// What one of `code` costs in a basket.
-pub spec fn cost(list: PriceList, items: Items, code: Code) -> Int {
-  cost_at(list, code, deciding_count(list, items, code))
-}
-
-pub spec fn total_cost(list: PriceList, items: Items) -> Int {
-  items.sum(code => cost(list, items, code))
-}
-
-// What the shopkeeper pays, in centavos.
-pub spec fn amount_due(list: PriceList, items: Items, discount: Price) -> Int {
-  max(total_cost(list, items) - discount.units, 0)
 }
 
 // Adds the units in `quantity` of an article to a count. Returns none if that's too many to hold.
@@ -222,110 +167,4 @@ pub fn make(list: PriceList, items: Items, discount: Price = 0) -> Bill {
 
   taken_off = min(discount, subtotal)
   Bill { lines, discount: taken_off, total: subtotal - taken_off }
-}
-
-// The same goods cost the same, in whatever order they reached the basket.
-pub proof fn same_goods_same_total(list: PriceList, a: Items, b: Items) {
-  require every code: Code { a.count(code) == b.count(code) }
-  claim total_cost(list, a) == total_cost(list, b)
-
-  prove every code: Code { cost(list, a, code) == cost(list, b, code) } by {
-    if pool_of(list, code) is some(pool) {
-      sum_of_alike(a, b, other => units_toward(list, pool, other))
-    }
-  }
-
-  sum_of_alike(a, b, code => cost(list, a, code))
-}
-
-// No product costs more in a joined basket than it did in one that went into it.
-pub proof fn joining_never_costs_more(list: PriceList, part: Items, joined: Items, code: Code) {
-  require joined.includes(part)
-  claim cost(list, joined, code) <= cost(list, part, code)
-
-  if pool_of(list, code) is some(pool) {
-    sum_of_part(part, joined, other => units_toward(list, pool, other))
-  }
-}
-
-// The shopkeeper never pays more for a joined basket than for the two that went into it.
-pub proof fn joined_total_is_no_more(list: PriceList, a: Items, b: Items, joined: Items) {
-  require every code: Code { joined.count(code) == a.count(code) + b.count(code) }
-  claim total_cost(list, joined) <= total_cost(list, a) + total_cost(list, b)
-
-  sum_of_joined(a, b, joined, code => cost(list, joined, code))
-  part_costs_no_more(list, a, joined)
-  part_costs_no_more(list, b, joined)
-}
-
-// That holds after discounts too, so long as the joined basket has both.
-pub proof fn joined_amount_due_is_no_more(list: PriceList, a: Basket, b: Basket, joined: Basket) {
-  require every code: Code {
-    joined.items.count(code) == a.items.count(code) + b.items.count(code)
-  }
-
-  require joined.discount.units == a.discount.units + b.discount.units
-  claim amount_due(list, joined.items, joined.discount)
-    <= amount_due(list, a.items, a.discount) + amount_due(list, b.items, b.discount)
-
-  joined_total_is_no_more(list, a.items, b.items, joined.items)
-}
-
-proof fn part_costs_no_more(list: PriceList, part: Items, joined: Items) {
-  require joined.includes(part)
-  claim part.sum(code => cost(list, joined, code)) <= total_cost(list, part)
-
-  prove every entry in part.counts.entry_list() {
-    entry.value * cost(list, joined, entry.key) <= entry.value * cost(list, part, entry.key)
-  } by {
-    joining_never_costs_more(list, part, joined, entry.key)
-  }
-}
-
-// In any basket, a sealed case costs exactly what its units cost loose.
-pub proof fn case_costs_its_units(list: PriceList, items: Items, code: Code, case: Case) {
-  require is_case(list, code, case)
-  claim cost(list, items, code) == case.units * cost(list, items, case.product_code)
-}
-
-pub spec fn is_case(list: PriceList, code: Code, case: Case) -> Bool {
-  list.cases.get(code) == case
-    and not list.products.has(code)
-    and list.products.has(case.product_code)
-}
-
-// Whether it gives just the units that the list says are in those cases.
-pub spec fn is_by_list(list: PriceList, unpacking: Unpacking) -> Bool {
-  list.cases.get(unpacking.case_code) is some(case)
-    and is_case(list, unpacking.case_code, case)
-    and unpacking.product_code == case.product_code
-    and unpacking.units == unpacking.cases * case.units
-}
-
-pub proof fn unpacking_keeps_total(
-  list: PriceList,
-  unpacking: Unpacking,
-  before: Items,
-  after: Items,
-) {
-  require is_by_list(list, unpacking)
-  require every code: Code {
-    after.count(code) == before.count(code) + unpacking.change(code)
-  }
-
-  claim total_cost(list, after) == total_cost(list, before)
-
-  sealed = unpacking.case_code
-  loose = unpacking.product_code
-  prove every code: Code { cost(list, after, code) == cost(list, before, code) } by {
-    if pool_of(list, code) is some(pool) {
-      sum_after_two_changes(before, after, sealed, loose, other => units_toward(list, pool, other))
-    }
-  }
-
-  case_costs_its_units(list, before, sealed, list.cases[sealed])
-  sum_after_two_changes(before, after, sealed, loose, code => cost(list, before, code))
-  prove after.count(sealed) - before.count(sealed) == -unpacking.cases
-  prove after.count(loose) - before.count(loose) == unpacking.units
-  prove after.sum(code => cost(list, before, code)) == total_cost(list, before)
 }

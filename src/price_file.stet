@@ -3,6 +3,7 @@ import io
 import ./basket { Unpacking }
 import ./bill { Bill }
 import ./items { Code, Items, Quantity }
+import ./price_spec { is_by_list, total_cost }
 import ./prices { Price, PriceList }
 import ./refusal { Refused }
 import ./store { Store }
@@ -52,7 +53,7 @@ pub fn PriceFile.price_after_scan(self, items: Items, code: Code, quantity: Quan
 // What that many of a basket's cases turn into, by the list that the file holds now.
 pub fn PriceFile.unpacking(edit self, items: Items, code: Code, cases: Quantity) -> Unpacking {
   claim if succeeds {
-    result.case_code == code and result.cases == cases and bill.is_by_list(@list, result)
+    result.case_code == code and result.cases == cases and is_by_list(@list, result)
   }
 
   claim if succeeds {
@@ -89,11 +90,11 @@ pub fn PriceFile.bill_for(edit self, items: Items, discount: Price) -> Bill {
 
   // All of the discount comes off, or what the goods cost if that's less.
   claim if succeeds {
-    result.discount.units == min(discount.units, bill.total_cost(@list, items))
+    result.discount.units == min(discount.units, total_cost(@list, items))
   }
 
   claim if succeeds {
-    result.lines.sum(line => line.amount.units) == bill.total_cost(@list, items)
+    result.lines.sum(line => line.amount.units) == total_cost(@list, items)
   }
 
   @refresh()

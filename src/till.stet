@@ -10,6 +10,8 @@ import ./items { Code, Items, Quantity }
 import ./money { Reais }
 import ./names { BasketId, TillName }
 import ./price_file { PriceFile }
+import ./price_proofs
+import ./price_spec { is_by_list, total_cost }
 import ./prices { Price }
 import ./refusal { Refused }
 import ./request { Request }
@@ -176,7 +178,7 @@ fn Till.unpack(edit self, code: Code, cases: Quantity) -> Text {
       event is :unpacked(saved)
         and saved.case_code == code
         and saved.cases == cases
-        and bill.is_by_list(@prices.list, saved)
+        and is_by_list(@prices.list, saved)
     }
   }
 
@@ -186,14 +188,13 @@ fn Till.unpack(edit self, code: Code, cases: Quantity) -> Text {
   claim if succeeds {
     old @held is some(before)
       and @held is some(after)
-      and bill.total_cost(@prices.list, after.items())
-        == bill.total_cost(@prices.list, before.items())
+      and total_cost(@prices.list, after.items()) == total_cost(@prices.list, before.items())
       and after.discount() == before.discount()
   }
 
   unpacking = @prices.unpacking(@in_hand().items(), code, cases)
   @in_hand().commit(:unpacked(unpacking))
-  proof bill.unpacking_keeps_total(
+  proof price_proofs.unpacking_keeps_total(
     @prices.list,
     unpacking,
     (old self).in_hand().items(),
@@ -213,7 +214,7 @@ fn Till.discount(edit self, amount: Price) -> Text {
 
   // It's never more than the goods cost, at the prices that were just read.
   claim if succeeds {
-    old @held is some(before) and amount.units <= bill.total_cost(@prices.list, before.items())
+    old @held is some(before) and amount.units <= total_cost(@prices.list, before.items())
   }
 
   // Up to that, it goes ahead.
