@@ -6,6 +6,7 @@ import ./items { Code, Items, Quantity }
 import ./money
 import ./names { BasketId }
 import ./prices { Price }
+import ./refusal { Refused }
 
 pub type Event =
   | scanned(Code, Quantity)
@@ -42,14 +43,18 @@ pub type Basket {
     if old @ending is not none { identical(self, old self) }
   }
 
-pub type Refusal = too_many(Code) | too_few(Code, present: Int) | discounts_too_large | has_ended
+pub type Problem =
+  | too_many_to_count(Code)
+  | too_few(Code, present: Int)
+  | discounts_too_large
+  | has_ended
 
-pub fn Refusal.message(self) -> Text {
+pub fn Problem.refusal(self) -> Refused {
   match self {
-    :too_many(code) => "that's too many of {code} to count"
-    :too_few(code, present) => "the basket has only {present} of {code}"
-    :discounts_too_large => "the two discounts are too large to add up"
-    :has_ended => "the basket is finished"
+    :too_many_to_count(code) => refusal.too_many_to_count(code)
+    :too_few(code, present) => Refused { reason: "the basket has only {present} of {code}" }
+    :discounts_too_large => Refused { reason: "the two discounts are too large to add up" }
+    :has_ended => Refused { reason: "the basket is finished" }
   }
 }
 
@@ -130,7 +135,7 @@ pub fn Basket.apply(edit self, event: Event) {
     }
   }
 
-  if @ending is not none { fail Refusal.has_ended }
+  if @ending is not none { fail Problem.has_ended }
   match event {
     :scanned(code, quantity) => put_in(edit @items, Items.of(code, quantity))
     :voided(code, quantity) => take_out(edit @items, Items.of(code, quantity))
@@ -139,7 +144,7 @@ pub fn Basket.apply(edit self, event: Event) {
       @taken_in.add(id)
     }
     :took_in_discounted(id, items, more) => {
-      sum = @discount.checked_add(more) else fail Refusal.discounts_too_large
+      sum = @discount.checked_add(more) else fail Problem.discounts_too_large
       put_in(edit @items, items)
       @taken_in.add(id)
       @discount = sum
@@ -157,19 +162,19 @@ pub fn Basket.apply(edit self, event: Event) {
 }
 
 fn put_in(edit held: Items, more: Items) {
-  if held.find_overflow(more) is some(code) { fail Refusal.too_many(code) }
+  if held.find_overflow(more) is some(code) { fail Problem.too_many_to_count(code) }
   held.add(more)
 }
 
 fn take_out(edit held: Items, part: Items) {
-  if held.find_shortage(part) is some(code) { fail Refusal.too_few(code, held.count(code)) }
+  if held.find_shortage(part) is some(code) { fail Problem.too_few(code, held.count(code)) }
   held.remove(part)
 }
 
 // Both halves are checked before either is done, so that a refusal changes nothing.
 fn unpack(edit held: Items, unpacking: Unpacking) {
   cases = Items.of(unpacking.case_code, unpacking.cases)
-  if held.find_shortage(cases) is some(code) { fail Refusal.too_few(code, held.count(code)) }
+  if held.find_shortage(cases) is some(code) { fail Problem.too_few(code, held.count(code)) }
   put_in(edit held, Items.of(unpacking.product_code, unpacking.units))
   held.remove(cases)
 }

@@ -3,7 +3,7 @@ test "a void takes back no more than was scanned" {
   basket.apply(:scanned("10", 12))
   basket.apply(:voided("10", 2))
   expect basket.apply(:voided("10", 11)) fails :too_few("10", 10)
-  expect basket.apply(:scanned("10", Int.max_value())) fails :too_many("10")
+  expect basket.apply(:scanned("10", Int.max_value())) fails :too_many_to_count("10")
   expect basket.items == Items.of("10", 10)
 }
 
@@ -20,7 +20,7 @@ test "an unpacking that's refused leaves the cases sealed" {
   basket.apply(:scanned("10", Int.max_value() - 11))
   before = copy basket
   one = Unpacking { case_code: "110", cases: 1, product_code: "10", units: 12 }
-  expect basket.apply(:unpacked(one)) fails :too_many("10")
+  expect basket.apply(:unpacked(one)) fails :too_many_to_count("10")
   expect basket.apply(:unpacked(Unpacking { ..one, cases: 3 })) fails :too_few("110", 2)
   expect basket == before
 }
@@ -31,7 +31,9 @@ test "a join that's refused brings neither its items nor its discount" {
   basket.apply(:discounted(0.01))
   before = copy basket
   most: Price = money.Reais.units(Int.max_value())
-  expect basket.apply(:took_in_discounted("2-1", Items.of("10", 1), 5)) fails :too_many("10")
+  expect basket.apply(:took_in_discounted("2-1", Items.of("10", 1), 5)) fails :too_many_to_count(
+    "10"
+  )
   expect basket.apply(
     :took_in_discounted("2-1", Items.of("30", 1), most)
   ) fails :discounts_too_large

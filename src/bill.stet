@@ -8,6 +8,7 @@ import ./price_spec {
   units_toward,
 }
 import ./prices { Article, Pool, Price, PriceList }
+import ./refusal { Refused }
 
 pub data Line {
   code: Code,
@@ -23,13 +24,16 @@ pub data Bill { lines: List<Line>, discount: Price = 0, total: Price }
 
 pub Bill is Json { omits_defaults = true }
 
-pub type Problem = no_price(Code) | too_large(Code) | too_many(Code)
+pub type Problem =
+  | no_price(Code)
+  | too_many_to_count(Code)  // A scan would take a count of units out of range.
+  | too_many_to_price(Code)  // A price, a total or a count that they depend on is out of range.
 
-pub fn Problem.message(self) -> Text {
+pub fn Problem.refusal(self) -> Refused {
   match self {
-    :no_price(code) => "{code} isn't on the price list"
-    :too_large(code) => "there are too many of {code} to add up"
-    :too_many(code) => "that's too many of {code} to count"
+    :no_price(code) => Refused { reason: "{code} isn't on the price list" }
+    :too_many_to_count(code) => refusal.too_many_to_count(code)
+    :too_many_to_price(code) => Refused { reason: "there are too many of {code} to add up" }
   }
 }
 
@@ -63,8 +67,8 @@ fn count_pools(list: PriceList, items: Items) -> Map<Pool, Int> {
 
     article = list.article(code) else continue
     pool = article.pool()
-    counts[pool] =
-      add_units(counts.get(pool) else 0, article, quantity) else fail Problem.too_large(code)
+    counts[pool] = add_units(counts.get(pool) else 0, article, quantity)
+      else fail Problem.too_many_to_price(code)
   }
 
   counts
@@ -83,7 +87,7 @@ pub fn price_after_scan(list: PriceList, items: Items, code: Code, quantity: Qua
 
   scanned = list.article(code) else fail Problem.no_price(code)
   pool = scanned.pool()
-  var count = add_units(0, scanned, quantity) else fail Problem.too_many(code)
+  var count = add_units(0, scanned, quantity) else fail Problem.too_many_to_count(code)
   for other, present in items.counts {
     invariant count
         + _rest.entry_list().sum(entry => entry.value * units_toward(list, pool, entry.key))
@@ -91,10 +95,10 @@ pub fn price_after_scan(list: PriceList, items: Items, code: Code, quantity: Qua
 
     article = list.article(other) else continue
     if article.pool() != pool { continue }
-    count = add_units(count, article, present) else fail Problem.too_many(code)
+    count = add_units(count, article, present) else fail Problem.too_many_to_count(code)
   }
 
-  price_at(scanned, count) else fail Problem.too_large(code)
+  price_at(scanned, count) else fail Problem.too_many_to_price(code)
 }
 
 fn price_line(list: PriceList, counts: Map<Pool, Int>, code: Code, quantity: Quantity) -> Line {
@@ -110,8 +114,8 @@ fn price_line(list: PriceList, counts: Map<Pool, Int>, code: Code, quantity: Qua
 
   article = list.article(code) else fail Problem.no_price(code)
   count = counts[article.pool()]
-  unit_price = price_at(article, count) else fail Problem.too_large(code)
-  centavos = unit_price.units.checked_mul(quantity) else fail Problem.too_large(code)
+  unit_price = price_at(article, count) else fail Problem.too_many_to_price(code)
+  centavos = unit_price.units.checked_mul(quantity) else fail Problem.too_many_to_price(code)
   Line {
     code,
     name: article.name,
@@ -161,7 +165,7 @@ pub fn make(list: PriceList, items: Items, discount: Price = 0) -> Bill {
     invariant subtotal.units == entries[..at].sum(done => done.value * cost(list, items, done.key))
 
     line = price_line(list, counts, entry.key, entry.value)
-    subtotal = subtotal.checked_add(line.amount) else fail Problem.too_large(entry.key)
+    subtotal = subtotal.checked_add(line.amount) else fail Problem.too_many_to_price(entry.key)
     lines.push(line)
   }
 

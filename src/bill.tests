@@ -17,10 +17,9 @@ test "a bill has a line for each product, in order of code" {
 
 test "there's no total if a product has no price, or the sum can't be held" {
   expect make(price_list(), basket_of([("10", 1), ("30", 1)])) fails :no_price("30")
-  expect make(price_list(), basket_of([("10", Int.max_value())])) fails :too_large("10")
-  expect make(price_list(), basket_of([("10", Int.max_value() / 499), ("20", 1)])) fails :too_large(
-    "20"
-  )
+  expect make(price_list(), basket_of([("10", Int.max_value())])) fails :too_many_to_price("10")
+  large_sum = basket_of([("10", Int.max_value() / 499), ("20", 1)])
+  expect make(price_list(), large_sum) fails :too_many_to_price("20")
 }
 
 fn juices() -> PriceList {
@@ -55,10 +54,10 @@ test "a scan is priced with the rest of its mix, and not with goods that have le
 test "a mix that's too large to count is refused, and doesn't stop other scans" {
   samples = basket_of([("23", Int.max_value() - 1)])
   expect price_after_scan(juices(), samples, "21", 1) == 2.90
-  expect price_after_scan(juices(), samples, "21", 2) fails :too_many("21")
+  expect price_after_scan(juices(), samples, "21", 2) fails :too_many_to_count("21")
 
   joined = basket_of([("23", Int.max_value()), ("21", 1)])
-  expect make(juices(), joined) fails :too_large("21")
+  expect make(juices(), joined) fails :too_many_to_price("21")
   expect price_after_scan(juices(), joined, "10", 1) == 5.49
 }
 
@@ -88,10 +87,11 @@ test "cases of several sizes count together with loose units" {
 }
 
 test "a case whose units or price can't be held is refused" {
-  expect price_after_scan(with_cases(), Items {}, "199", 1) fails :too_large("199")
-  expect price_after_scan(with_cases(), Items {}, "199", 2) fails :too_many("199")
-  expect price_after_scan(with_cases(), basket_of([("199", 1)]), "10", 1) fails :too_many("10")
-  expect make(with_cases(), basket_of([("199", each(1, 2))])) fails :too_large("199")
+  expect price_after_scan(with_cases(), Items {}, "199", 1) fails :too_many_to_price("199")
+  expect price_after_scan(with_cases(), Items {}, "199", 2) fails :too_many_to_count("199")
+  ship = basket_of([("199", 1)])
+  expect price_after_scan(with_cases(), ship, "10", 1) fails :too_many_to_count("10")
+  expect make(with_cases(), basket_of([("199", each(1, 2))])) fails :too_many_to_price("199")
 }
 
 test "a discount comes off after case prices, and changes no product's line" {

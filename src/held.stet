@@ -229,7 +229,7 @@ pub fn Held.commit(edit self, event: Event) {
     }
   }
 
-  line = @journal.record(event) catch refusal { fail Refused { reason: refusal.message() } }
+  line = @journal.record(event) catch problem { fail problem.refusal() }
   @save_line(line)
 }
 

@@ -41,13 +41,11 @@ pub fn PriceFile.name_of(edit self, code: Code) -> Text {
   (@list.article(code) else fail unlisted(code)).name
 }
 
-fn unlisted(code: Code) -> Refused { Refused { reason: bill.Problem.no_price(code).message() } }
+fn unlisted(code: Code) -> Refused { bill.Problem.no_price(code).refusal() }
 
 // It goes by the list that was last read, so that one list decides all of a scan.
 pub fn PriceFile.price_after_scan(self, items: Items, code: Code, quantity: Quantity) -> Price {
-  bill.price_after_scan(@list, items, code, quantity) catch problem {
-    fail Refused { reason: problem.message() }
-  }
+  bill.price_after_scan(@list, items, code, quantity) catch problem { fail problem.refusal() }
 }
 
 // What that many of a basket's cases turn into, by the list that the file holds now.
@@ -66,11 +64,10 @@ pub fn PriceFile.unpacking(edit self, items: Items, code: Code, cases: Quantity)
 
   // The basket checks this too, but a shortage has to be reported ahead of an overflow.
   if items.count(code) < cases {
-    fail Refused { reason: basket.Refusal.too_few(code, items.count(code)).message() }
+    fail basket.Problem.too_few(code, items.count(code)).refusal()
   }
 
-  units = cases.checked_mul(case.units)
-    else fail Refused { reason: basket.Refusal.too_many(case.product_code).message() }
+  units = cases.checked_mul(case.units) else fail refusal.too_many_to_count(case.product_code)
   Unpacking { case_code: code, cases, product_code: case.product_code, units }
 }
 
@@ -98,7 +95,5 @@ pub fn PriceFile.bill_for(edit self, items: Items, discount: Price) -> Bill {
   }
 
   @refresh()
-  bill.make(@list, items, discount) catch bill.Problem(problem) {
-    fail Refused { reason: problem.message() }
-  }
+  bill.make(@list, items, discount) catch bill.Problem(problem) { fail problem.refusal() }
 }

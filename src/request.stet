@@ -1,5 +1,4 @@
 // What an operator types at a till, or a scanner types for them.
-import ./basket
 import ./items { Code, Items, Quantity }
 import ./money { Reais }
 import ./names { BasketId }
@@ -76,9 +75,7 @@ fn parse_items(words: [Str]) -> Items {
   for word in words {
     (code, quantity) = parse_units(word)
     more = Items.of(code, quantity)
-    if all.find_overflow(more) is not none {
-      fail Refused { reason: basket.Refusal.too_many(code).message() }
-    }
+    if all.find_overflow(more) is not none { fail refusal.too_many_to_count(code) }
 
     all.add(more)
   }
