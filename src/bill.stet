@@ -31,7 +31,7 @@ pub type Problem =
 
 pub fn Problem.refusal(self) -> Refused {
   match self {
-    :no_price(code) => Refused { reason: "{code} isn't on the price list" }
+    :no_price(code) => refusal.unlisted(code)
     :too_many_to_count(code) => refusal.too_many_to_count(code)
     :too_many_to_price(code) => Refused { reason: "there are too many of {code} to add up" }
   }

@@ -1,5 +1,5 @@
 // Sells sealed cases and mixed flavors through the real main.
-import server/scenarios { CommandResult }
+import server/scenarios { CommandResult, write_file }
 import ./mishaps { stop }
 import ./shop { ask, baskets, put_in_force, refused, run_till, till, till_after, with_prices }
 
@@ -177,6 +177,16 @@ test "a running till refuses to unpack more units than can be counted, after a s
     expect ask(process, "void 10") == "ok voided 1 of 10: 0 in the basket"
     expect ask(process, "unpack 110") == "ok unpacked 1 of 110 into {Int.max_value()} of 10"
     expect ask(process, "void 110") == "ok voided 1 of 110: 0 in the basket"
+  })
+}
+
+test "with no basket and a list that can't be used, unpack names the one and a scan the other" {
+  with_cases(() => {
+    write_file("shop/prices.csv", "code;name;from;price\n")
+    expect run_till("1", "unpack 110, 110").stdout.lines() == [
+      "refused: there's no basket at this till",
+      "refused: the price list can't be used: it has no products",
+    ]
   })
 }
 

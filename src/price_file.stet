@@ -1,11 +1,9 @@
-// The price list in the shared folder, which every till reads.
+// Follows the price list that's in force in the shared folder.
 import io
-import ./basket { Unpacking }
 import ./bill { Bill }
-import ./items { Code, Items, Quantity }
-import ./price_spec { is_by_list, total_cost }
+import ./items { Items }
+import ./price_spec { total_cost }
 import ./prices { Price, PriceList }
-import ./refusal { Refused }
 import ./store { Store }
 
 pub type PriceFile {
@@ -22,53 +20,21 @@ pub spec fn is_list_in(contents: [u8], list: PriceList) -> Bool {
 
 pub fn PriceFile.in_store(store: Store) -> PriceFile { PriceFile { path: store.prices_path() } }
 
-// The file is read every time, or a till that had been on for longer would charge older prices than
-// its neighbor. Only the parsing is saved.
-fn PriceFile.refresh(edit self) {
-  claim if succeeds {
-    last io.read(path, _) returned contents and path == @path and is_list_in(contents, @list)
-  }
+// Whether the call that claims this has read the file, and found this list in it.
+pub spec fn PriceFile.has_just_read(self, list: PriceList) -> Bool {
+  last io.read(path, _) returned contents and path == @path and is_list_in(contents, list)
+}
+
+// Brings `list` up to date. Each request that needs prices has to do this, or a till that had been
+// on for longer would charge older prices than its neighbor. Only the parsing is saved.
+pub fn PriceFile.reread(edit self) {
+  claim if succeeds { @has_just_read(@list) }
 
   contents = io.read(@path)
   if @contents != contents {
     @list = prices.parse(contents) catch invalid { fail invalid.refusal() }
     @contents = contents
   }
-}
-
-pub fn PriceFile.name_of(edit self, code: Code) -> Text {
-  @refresh()
-  (@list.article(code) else fail unlisted(code)).name
-}
-
-fn unlisted(code: Code) -> Refused { bill.Problem.no_price(code).refusal() }
-
-// It goes by the list that was last read, so that one list decides all of a scan.
-pub fn PriceFile.price_after_scan(self, items: Items, code: Code, quantity: Quantity) -> Price {
-  bill.price_after_scan(@list, items, code, quantity) catch problem { fail problem.refusal() }
-}
-
-// What that many of a basket's cases turn into, by the list that the file holds now.
-pub fn PriceFile.unpacking(edit self, items: Items, code: Code, cases: Quantity) -> Unpacking {
-  claim if succeeds {
-    result.case_code == code and result.cases == cases and is_by_list(@list, result)
-  }
-
-  claim if succeeds {
-    last io.read(path, _) returned contents and path == @path and is_list_in(contents, @list)
-  }
-
-  @refresh()
-  case = @list.article(code) else fail unlisted(code)
-  if @list.products.has(code) { fail Refused { reason: "{code} isn't a sealed case" } }
-
-  // The basket checks this too, but a shortage has to be reported ahead of an overflow.
-  if items.count(code) < cases {
-    fail basket.Problem.too_few(code, items.count(code)).refusal()
-  }
-
-  units = cases.checked_mul(case.units) else fail refusal.too_many_to_count(case.product_code)
-  Unpacking { case_code: code, cases, product_code: case.product_code, units }
 }
 
 pub fn PriceFile.bill_for(edit self, items: Items, discount: Price) -> Bill {
@@ -94,6 +60,6 @@ pub fn PriceFile.bill_for(edit self, items: Items, discount: Price) -> Bill {
     result.lines.sum(line => line.amount.units) == total_cost(@list, items)
   }
 
-  @refresh()
+  @reread()
   bill.make(@list, items, discount) catch bill.Problem(problem) { fail problem.refusal() }
 }

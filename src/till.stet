@@ -5,6 +5,7 @@ import printf
 import sockets
 import tasks
 import ./bill { Bill }
+import ./cases { plan_unpacking }
 import ./held { Held }
 import ./items { Code, Items, Quantity }
 import ./money { Reais }
@@ -154,8 +155,17 @@ fn Till.scan(edit self, code: Code, quantity: Quantity) -> Text {
 
   claim Held.commit.calls.size <= 1
 
-  name = printf.replace_control_chars(@prices.name_of(code))
-  price = @prices.price_after_scan(@in_hand().items(), code, quantity)
+  // The price in the reply is never from an earlier list.
+  claim before bill.price_after_scan(list, _, _, _) { (old @prices).has_just_read(list) }
+
+  @prices.reread()
+  article = @prices.list.article(code) else fail refusal.unlisted(code)
+  name = printf.replace_control_chars(article.name)
+  goods = @in_hand().items()
+  price = bill.price_after_scan(@prices.list, goods, code, quantity) catch problem {
+    fail problem.refusal()
+  }
+
   @in_hand().commit(:scanned(code, quantity))
   count = @in_hand().items().count(code)
   "ok {quantity} x {name}: {count} in the basket at {money.format(price)}"
@@ -185,6 +195,7 @@ fn Till.unpack(edit self, code: Code, cases: Quantity) -> Text {
   claim Held.commit.calls.size <= 1
 
   // The shopkeeper pays the same, at the prices that were just read.
+  claim if succeeds { @prices.has_just_read(@prices.list) }
   claim if succeeds {
     old @held is some(before)
       and @held is some(after)
@@ -192,7 +203,9 @@ fn Till.unpack(edit self, code: Code, cases: Quantity) -> Text {
       and after.discount() == before.discount()
   }
 
-  unpacking = @prices.unpacking(@in_hand().items(), code, cases)
+  if @held is none { fail no_basket }  // This is reported ahead of a list that can't be used.
+  @prices.reread()
+  unpacking = plan_unpacking(@prices.list, @in_hand().items(), code, cases)
   @in_hand().commit(:unpacked(unpacking))
   proof price_proofs.unpacking_keeps_total(
     @prices.list,
