@@ -139,8 +139,7 @@ disk holds after a crash, or what another process does meanwhile.
 - **Discounts.** A bill takes off the whole discount, or what the goods cost if that's less. Its
   total is exactly its lines less what came off, and is never below R$ 0,00. Scans, voids and
   unpacking leave the discount as it is. `discount` succeeds only if the goods cost at least that
-  much, by the price list that the till last read. That it reads the list again first is neither
-  proved nor tested.
+  much, by the price list that it has just read.
 - **Scans.** A scan or a void changes just its own product's count, by just the quantity that was
   asked for.
 - **Unpacking.** `unpack` swaps just the cases that were asked for, for just the units that they

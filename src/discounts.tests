@@ -2,7 +2,7 @@
 import server/scenarios { CommandResult, power_loss }
 import ./mishaps { stop }
 import ./shop {
-  baskets, milk_and_salt, put_in_force, run_till, till, till_after, with_prices, with_shop,
+  ask, baskets, milk_and_salt, put_in_force, run_till, till, till_after, with_prices, with_shop,
 }
 
 with scenarios
@@ -86,6 +86,16 @@ test "a discount is cut to what the goods cost, applies whole again, and is remo
       "TOTAL R$ 72,00",
       "ok closed 3-1",
     ]
+  })
+}
+
+test "a running till limits a discount by the list that's in force now" {
+  with_prices(milk_and_salt, () => {
+    process = till_after("1", "new, 10")
+    expect put_in_force(milk_only).exit_code == 0
+    expect ask(process, "discount 5,90") == "ok R$ 5,90 off 1-1: 1 product, R$ 0,10"
+    expect put_in_force(milk_and_salt).exit_code == 0
+    expect ask(process, "discount 5,90") == "refused: the goods cost only R$ 5,49"
   })
 }
 

@@ -226,6 +226,7 @@ fn Till.discount(edit self, amount: Price) -> Text {
   claim if fails Refused(_) { io.File.add never called }
 
   // It's never more than the goods cost, at the prices that were just read.
+  claim if succeeds { @prices.has_just_read(@prices.list) }
   claim if succeeds {
     old @held is some(before) and amount.units <= total_cost(@prices.list, before.items())
   }
