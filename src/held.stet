@@ -31,7 +31,9 @@ pub fn Held.create(store: Store, till: TillName, place: Place) -> Held {
   draft = store.draft_path(Str(till))
   var started = Journal.new(entry.id)
   file = write_locked(draft, started.add_label(), replacing: none)
-  store.note_size(entry.id, started)  // Otherwise a file with no label could pass for this one.
+
+  // Otherwise a file with no label could pass for this one.
+  store.note_fingerprint(entry.id, started)
   io.rename_new(draft, store.path_of(entry))
   Held { store, entry, journal: started, file }
 }
@@ -52,7 +54,7 @@ pub fn Held.resume(store: Store, id: BasketId, till: TillName) -> Held {
   if held.journal.label is none {
     line = held.journal.add_label()
     held.save_line(line)
-    held.note_size()
+    held.note_fingerprint()
   }
 
   held
@@ -180,7 +182,7 @@ fn write_locked(draft: Path, contents: [u8], replacing: Path?) -> io.File {
 // stop a person from copying another file over it.
 pub fn Held.check_is_in_place(self) {
   if @is_in_place() { return }
-  @note_size()  // Otherwise recovery would take an old copy for the latest.
+  @note_fingerprint()  // Otherwise recovery would take an old copy for the latest.
   fail io.error(@store.path_of(@entry), :changed)
 }
 
@@ -251,16 +253,16 @@ pub fn Held.park(take self) {
     }
   }
 
-  claim never uses files except [Held.note_size, io.rename_new]
+  claim never uses files except [Held.note_fingerprint, io.rename_new]
 
-  @note_size()
+  @note_fingerprint()
   @move_to(:parked)
 }
 
 // From now on, a file that lacks any of the journal's lines so far is refused.
-pub fn Held.note_size(self) {
-  @store.note_size(@entry.id, @journal)
-  @share_with_tills(@store.size_path(@entry.id))
+pub fn Held.note_fingerprint(self) {
+  @store.note_fingerprint(@entry.id, @journal)
+  @share_with_tills(@store.fingerprint_path(@entry.id))
 }
 
 // A supervisor may be root, or have another umask. So a file that recovery has saved for a basket
@@ -333,7 +335,7 @@ pub fn Held.discard(take self) {
     any io.remove(path, _) returned _ { path == @store.path_of(@entry) }
   }
 
-  @store.forget_size(@entry.id)
+  @store.forget_fingerprint(@entry.id)
   io.remove(@store.path_of(@entry))
 }
 

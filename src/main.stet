@@ -14,7 +14,7 @@ import ./till
 claim never uses io.save except [
   supervisor.install_prices,
   Store.next_id,
-  Store.note_size,
+  Store.note_fingerprint,
   Held.finish_filing,
 ]
 

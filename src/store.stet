@@ -3,7 +3,7 @@
 //     prices.csv        the price list
 //     baskets/          a journal for each basket, under a name that says who has it
 //     finished/         the journals of baskets that have ended
-//     sizes/3-17        the size and checksum of that basket's journal, when they were last noted
+//     sizes/3-17        the fingerprint of that basket's journal, which used to be just a size
 //     tills/3.lock      locked while till 3 is running
 //     tills/3.serial    the serial number of till 3's latest basket
 import io
@@ -54,11 +54,15 @@ pub fn Store.next_id(self, till: TillName) -> BasketId {
   loop {
     serial = Size.of(serial + 1) else fail damaged
     id = names.basket_id(till, serial)
-    if @find(id) is none and not io.exists(@finished_path(id)) and not io.exists(@size_path(id)) {
+    if not @has_any_file_of(id) {
       io.save(path, "{serial}\n")
       return id
     }
   }
+}
+
+fn Store.has_any_file_of(self, id: BasketId) -> Bool {
+  @find(id) is not none or io.exists(@finished_path(id)) or io.exists(@fingerprint_path(id))
 }
 
 // Returns 0 if the file is missing, and none if it doesn't hold a number.
@@ -67,18 +71,18 @@ fn read_number(path: Path) -> Size? {
   Size.of(try saved.trim().to_int())
 }
 
-pub fn Store.size_path(self, id: BasketId) -> Path { "{@folder}/sizes/{id}" }
+pub fn Store.fingerprint_path(self, id: BasketId) -> Path { "{@folder}/sizes/{id}" }
 
-// A journal only grows, so a file that doesn't begin as was noted isn't the basket's latest. Older
-// versions noted no checksum.
-pub type Note = missing | damaged | noted(size: Size, checksum: u32?)
+// The size and checksum that a journal had when they were last noted. A journal only grows, so a
+// file that doesn't begin that way isn't the basket's latest. Older versions noted no checksum.
+pub type Fingerprint = missing | damaged | noted(size: Size, checksum: u32?)
 
-pub fn Store.read_note(self, id: BasketId) -> Note {
-  saved = io.read(@size_path(id)) catch io.Error { reason: :missing, .. } { return :missing }
-  parse_note(saved) else :damaged
+pub fn Store.read_fingerprint(self, id: BasketId) -> Fingerprint {
+  saved = io.read(@fingerprint_path(id)) catch io.Error { reason: :missing, .. } { return :missing }
+  parse_fingerprint(saved) else :damaged
 }
 
-fn parse_note(saved: [u8]) -> Note? {
+fn parse_fingerprint(saved: [u8]) -> Fingerprint? {
   (digits, rest) = saved.trim().cut(' ')
   size = try Size.of(try digits.to_int())
   hex = rest else return :noted(size, none)
@@ -87,16 +91,18 @@ fn parse_note(saved: [u8]) -> Note? {
 
 // That much of the journal has to be on the disk already. A store that an older version set up has
 // no sizes/ until a till signs in.
-pub fn Store.note_size(self, id: BasketId, saved: Journal) {
-  note = "{saved.size} {saved.checksum().hex(8)}\n"
-  io.save(@size_path(id), note) catch io.Error { reason: :missing, .. } {
+pub fn Store.note_fingerprint(self, id: BasketId, saved: Journal) {
+  line = "{saved.size} {saved.checksum().hex(8)}\n"
+  io.save(@fingerprint_path(id), line) catch io.Error { reason: :missing, .. } {
     io.make_folders("{@folder}/sizes")
-    io.save(@size_path(id), note)
+    io.save(@fingerprint_path(id), line)
   }
 }
 
 // It does no harm if a power cut brings it back.
-pub fn Store.forget_size(self, id: BasketId) { io.remove(@size_path(id), durable: false) }
+pub fn Store.forget_fingerprint(self, id: BasketId) {
+  io.remove(@fingerprint_path(id), durable: false)
+}
 
 pub fn Store.path_of(self, entry: Entry) -> Path { "{@folder}/baskets/{entry.file_name()}" }
 

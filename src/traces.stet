@@ -4,13 +4,17 @@
 import ./journal { Journal }
 import ./names { Entry }
 import ./refusal { Refused }
-import ./store { Note, Store }
+import ./store { Fingerprint, Store }
 
-pub type Traces { entry: Entry, pub readonly finished: List<u8>?, note: Note }
+pub type Traces { entry: Entry, pub readonly finished: List<u8>?, fingerprint: Fingerprint }
 
 // Unless the basket is locked, read these before its file, which may move on meanwhile.
 pub fn Traces.read(store: Store, entry: Entry) -> Traces {
-  Traces { entry, finished: store.read_finished(entry.id), note: store.read_note(entry.id) }
+  Traces {
+    entry,
+    finished: store.read_finished(entry.id),
+    fingerprint: store.read_fingerprint(entry.id),
+  }
 }
 
 // A basket that's being filed away is in both folders for a moment, with the same contents. A
@@ -26,8 +30,8 @@ pub fn Traces.check(self, store: Store, contents: [u8], replayed: Journal) {
     fail Refused { reason: "{ending}, and baskets/{@entry.file_name()} is an old copy" }
   }
 
-  if @note is :damaged { fail Refused { reason: "sizes/{@entry.id} is damaged" } }
-  :noted(size, checksum) = @note else return
+  if @fingerprint is :damaged { fail Refused { reason: "sizes/{@entry.id} is damaged" } }
+  :noted(size, checksum) = @fingerprint else return
   if replayed.size < size {
     fail Refused { reason: "the file of {@entry.id} is shorter than it once was" }
   }

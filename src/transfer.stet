@@ -155,7 +155,9 @@ pub fn split(store: Store, till: TillName, edit source: Held, part: Items) -> Ba
   }
 
   target.commit(:split_from(source.entry.id, part))
-  target.note_size()  // Its line is about to be the only place where these items are counted.
+
+  // Its line is about to be the only place where these items are counted.
+  target.note_fingerprint()
   decide(edit source, :gave_up(id, part), target)
   id
 }
@@ -207,7 +209,7 @@ fn settle(decider: Held, take tied: Held) -> Outcome {
   claim if succeeds and keeps_items { Held.park returned _ }
   claim if succeeds and not keeps_items { Held.discard returned _ }
   claim never uses files except [
-    Held.note_size,
+    Held.note_fingerprint,
     Held.park,
     Held.commit,
     Held.file_away,
@@ -216,7 +218,7 @@ fn settle(decider: Held, take tied: Held) -> Outcome {
   ]
 
   // Once the tie is gone, a journal that lost its deciding line would lose or double the items.
-  decider.note_size()
+  decider.note_fingerprint()
 
   decided = outcome(decider.journal.basket, tied.entry)
   match decided {
