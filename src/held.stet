@@ -85,7 +85,7 @@ pub fn Held.take_over(store: Store, entry: Entry) -> Held {
   path = store.path_of(entry)
   abandoned = lock_named(path) else fail store.explain_absence(entry.id)
   contents = abandoned.read_all()
-  replayed = journal.replay(contents, entry.id) catch damage { fail damage.refusal(entry.id) }
+  replayed = journal.replay(contents, entry.id) catch flaw { fail flaw.refusal(entry.id) }
   check_is_latest(store, entry, contents, replayed)
 
   // After a failed sync, a line can be read that will never reach the disk. Only a new copy makes
@@ -118,7 +118,7 @@ pub fn Held.lock_parked(store: Store, id: BasketId) -> Held {
   entry = Entry { id, place: :parked }
   file = lock_named(store.path_of(entry)) else fail store.explain_absence(id)
   contents = file.read_all()
-  replayed = journal.replay_whole(contents, id) catch damage { fail damage.refusal(id) }
+  replayed = journal.replay_whole(contents, id) catch flaw { fail flaw.refusal(id) }
   check_is_latest(store, entry, contents, replayed)
 
   // This happens only if someone has moved a finished basket's file back.

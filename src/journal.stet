@@ -25,15 +25,14 @@ pub type Journal {
 // Enough to tell whether a file still has a line: where it begins, and its checksum.
 pub data Mark { at: Size, checksum: u32 }
 
-pub data Damaged { line_number: Int, is_foreign: Bool = false }
+// Why a file can't be taken for a basket's journal. A foreign one is intact, but another basket's.
+pub type Flaw = damaged(line_number: Int) | foreign
 
-pub fn Damaged.refusal(self, id: BasketId) -> Refused {
-  if @is_foreign { return foreign_file(id) }
-  Refused { reason: "the file of {id} is damaged at line {@line_number}" }
-}
-
-pub fn foreign_file(id: BasketId) -> Refused {
-  Refused { reason: "the file of {id} belongs to another basket" }
+pub fn Flaw.refusal(self, id: BasketId) -> Refused {
+  match self {
+    :damaged(line) => Refused { reason: "the file of {id} is damaged at line {line}" }
+    :foreign => Refused { reason: "the file of {id} belongs to another basket" }
+  }
 }
 
 const label_prefix = "basket "
@@ -46,8 +45,7 @@ pub fn Journal.add_label(edit self) -> Text {
 
   payload = "{label_prefix}{@id}"
   line = @line_for(payload)
-  @advance(payload, line.size)
-  @label = @last_line
+  @advance_past_label(payload, line.size)
   line
 }
 
@@ -69,8 +67,11 @@ pub fn Journal.checksum(self) -> u32 { @last_line?.checksum else 0 }
 
 fn Journal.checksum_with(self, payload: [u8]) -> u32 { crc.crc32c(@checksum(), payload) }
 
-// Whether a journal with this checksum could be made of these lines, which have been replayed.
-pub fn has_checksum(lines: [u8], checksum: u32) -> Bool {
+// Whether the last of these lines begins with this checksum. They have to be the start of a file
+// that `replay` has accepted. It has then checked that each line's checksum covers that line and
+// all before it, so the last one stands for them all, and nothing has to be computed again. With no
+// lines, there's nothing to differ.
+pub fn last_line_has_checksum(lines: [u8], checksum: u32) -> Bool {
   (earlier, last) = lines.trim_end().cut_last('\n')
   lines.is_empty() or (last else earlier).starts_with(checksum.hex(8))
 }
@@ -85,18 +86,22 @@ fn Journal.advance(edit self, payload: [u8], line_size: Size) {
   @size += line_size
 }
 
+fn Journal.advance_past_label(edit self, payload: [u8], line_size: Size) {
+  @advance(payload, line_size)
+  @label = @last_line
+}
+
 // Replays a basket's file. A crash can tear the line that was being added, so that line is left
-// out, and the result's `size` stops short of it. Any other flaw is damage, as is another basket's
-// label.
+// out, and the result's `size` stops short of it. Any other bad line is damage.
 pub fn replay(contents: [u8], id: BasketId) -> Journal {
   var journal = Journal.new(id), line_number = 1
   while contents[journal.size..].cut('\n') is (line, some(after)) {
     match journal.read_line(line) {
       :accepted => line_number += 1
       // A power cut can keep the end of a line, and leave zeros in place of an earlier part.
-      :flawed if after.is_empty() and line.has(0) => break
-      :flawed => fail Damaged { line_number }
-      :foreign => fail Damaged { line_number, is_foreign: true }
+      :bad if after.is_empty() and line.has(0) => break
+      :bad => fail Flaw.damaged(line_number)
+      :foreign => fail Flaw.foreign
     }
   }
 
@@ -107,25 +112,25 @@ pub fn replay(contents: [u8], id: BasketId) -> Journal {
 pub fn replay_whole(contents: [u8], id: BasketId) -> Journal {
   journal = replay(contents, id)
   if journal.size < contents.size {
-    fail Damaged { line_number: contents[..journal.size].count(byte => byte == '\n') + 1 }
+    fail Flaw.damaged(contents[..journal.size].count(byte => byte == '\n') + 1)
   }
 
   journal
 }
 
-type Verdict = accepted | flawed | foreign
+type Verdict = accepted | bad | foreign
 
 fn Journal.read_line(edit self, line: [u8]) -> Verdict {
-  (checksum, some(payload)) = line.cut(' ') else return :flawed
-  if checksum != @checksum_with(payload).hex(8).bytes { return :flawed }
+  (checksum, some(payload)) = line.cut(' ') else return :bad
+  if checksum != @checksum_with(payload).hex(8).bytes { return :bad }
   if payload.strip_prefix(label_prefix) is some(owner) {
     if owner != Str(@id).bytes { return :foreign }
-    _ = @add_label()
+    @advance_past_label(payload, line.size + 1)
     return :accepted
   }
 
-  event = json.decode_saved<Event>(payload) catch _ { return :flawed }
-  @apply(event) catch _ { return :flawed }
+  event = json.decode_saved<Event>(payload) catch _ { return :bad }
+  @apply(event) catch _ { return :bad }
   @advance(payload, line.size + 1)
   :accepted
 }

@@ -22,7 +22,7 @@ test "a file that's cut anywhere keeps exactly its whole lines" {
   kept = contents[..each(0..=contents.size)]
   (expected, whole_lines) = written(sample[..kept.count(byte => byte == '\n')])
   expect replay(kept, "1-1") == expected
-  if kept.size > whole_lines.size { expect replay_whole(kept, "1-1") fails Damaged { .. } }
+  if kept.size > whole_lines.size { expect replay_whole(kept, "1-1") fails :damaged(_) }
 }
 
 test "zeros are a tear in the last line, and damage in any other" {
@@ -31,19 +31,19 @@ test "zeros are a tear in the last line, and damage in any other" {
   contents[before_last.size + 3] = 0
   expect replay(contents, "1-1") == before_last
   contents[3] = 0
-  expect replay(contents, "1-1") fails Damaged { line_number: 1, is_foreign: false }
+  expect replay(contents, "1-1") fails :damaged(1)
 }
 
 test "no changed bit goes unnoticed" {
   var contents = written(sample).1
   at = each(0..contents.size)
   contents[at] ^= each(u8(1), 32)
-  expect replay_whole(contents, "1-1") fails Damaged { .. }
+  expect replay_whole(contents, "1-1") fails :damaged(_)
 }
 
 test "a line that's missing is damage" {
   lines = written(sample).1.utf8_lossy().lines().map(line => "{line}\n")
-  expect replay(lines[0] + lines[2], "1-1") fails Damaged { line_number: 2, is_foreign: false }
+  expect replay(lines[0] + lines[2], "1-1") fails :damaged(2)
 }
 
 test "a labeled file replays for its own basket alone" (earlier: List<Event>, later: List<Event>) {
@@ -54,8 +54,5 @@ test "a labeled file replays for its own basket alone" (earlier: List<Event>, la
   }
 
   expect replay_whole(contents, "1-1") == journal
-  expect replay(contents, each(BasketId("2-1"), "1-10", "1-01", "11-1")) fails Damaged {
-    is_foreign: true,
-    ..,
-  }
+  expect replay(contents, each(BasketId("2-1"), "1-10", "1-01", "11-1")) fails :foreign
 }

@@ -114,7 +114,7 @@ pub fn Store.read_finished(self, id: BasketId) -> List<u8>? {
 
 pub fn Store.find_finished(self, id: BasketId) -> Ending? {
   contents = try @read_finished(id)
-  replayed = journal.replay_whole(contents, id) catch damage { fail damage.refusal(id) }
+  replayed = journal.replay_whole(contents, id) catch flaw { fail flaw.refusal(id) }
   replayed.basket.ending else fail Refused { reason: "the file of {id} has been cut short" }
 }
 

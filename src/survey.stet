@@ -90,8 +90,8 @@ fn Sighting.unpaid_basket(self, store: Store) -> Basket {
     journal.replay_whole(@contents, @entry.id)
   } else {
     journal.replay(@contents, @entry.id)
-  }) catch damage {
-    fail damage.refusal(@entry.id)
+  }) catch flaw {
+    fail flaw.refusal(@entry.id)
   }
 
   @traces.check(store, @contents, replayed)

@@ -36,8 +36,8 @@ pub fn Traces.check(self, store: Store, contents: [u8], replayed: Journal) {
     fail Refused { reason: "the file of {@entry.id} is shorter than it once was" }
   }
 
-  if checksum is some(noted) and not journal.has_checksum(contents[..size], noted) {
-    fail journal.foreign_file(@entry.id)
+  if checksum is some(noted) and not journal.last_line_has_checksum(contents[..size], noted) {
+    fail journal.Flaw.foreign.refusal(@entry.id)
   }
 
   // With no label to vouch for it, a parked file has to be just as it was parked.
