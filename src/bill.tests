@@ -1,7 +1,8 @@
+import ./price_csv { parse_in_force }
 import ./wording { itemize }
 
 fn price_list() -> PriceList {
-  prices.parse("code;name;from;price\n10;Leite 1 L;1;5,49\n10;;12;4,99\n20;Feijão 30 kg;1;215\n")
+  parse_in_force("code;name;from;price\n10;Leite 1 L;1;5,49\n10;;12;4,99\n20;Feijão 30 kg;1;215\n")
 }
 
 fn basket_of(scans: [(Code, Quantity)]) -> Items { Items { counts: Map.of_pairs(scans) } }
@@ -23,7 +24,7 @@ test "there's no total if a product has no price, or the sum can't be held" {
 }
 
 fn juices() -> PriceList {
-  prices.parse("""
+  parse_in_force("""
     code;name;from;price;mix
     10;Leite;1;5,49;
     10;;6;4,99;
@@ -62,7 +63,7 @@ test "a mix that's too large to count is refused, and doesn't stop other scans" 
 }
 
 fn with_cases() -> PriceList {
-  prices.parse("""
+  parse_in_force("""
     code;name;from;price;holds
     10;Leite;1;5,49;
     10;;12;4,99;

@@ -2,6 +2,7 @@
 import io
 import ./bill { Bill }
 import ./items { Items }
+import ./price_csv
 import ./price_spec { total_cost }
 import ./prices { Price, PriceList }
 import ./store { Store }
@@ -15,7 +16,7 @@ pub type PriceFile {
   claim if @contents is some(contents) { is_list_in(contents, @list) }
 
 pub spec fn is_list_in(contents: [u8], list: PriceList) -> Bool {
-  prices.parse(contents) returns parsed and identical(parsed, list)
+  price_csv.parse_in_force(contents) returns parsed and identical(parsed, list)
 }
 
 pub fn PriceFile.in_store(store: Store) -> PriceFile { PriceFile { path: store.prices_path() } }
@@ -32,7 +33,7 @@ pub fn PriceFile.reread(edit self) {
 
   contents = io.read(@path)
   if @contents != contents {
-    @list = prices.parse(contents) catch invalid { fail invalid.refusal() }
+    @list = price_csv.parse_in_force(contents) catch invalid { fail invalid.refusal() }
     @contents = contents
   }
 }

@@ -1,9 +1,6 @@
 // The store's price list, and the rule for prices that drop at case quantities.
-import csv
-import unicode
 import ./items { Code, Quantity }
 import ./money { Reais }
-import ./refusal { Refused }
 
 pub type Price = Reais where it >= 0
 
@@ -23,12 +20,6 @@ pub data Article { name: Str, units: Quantity, product_code: read Code, product:
 
 // The products whose units are counted together.
 pub type Pool = mix(Text) | alone(Code)
-
-pub data InvalidList { reason: Text }
-
-pub fn InvalidList.refusal(self) -> Refused {
-  Refused { reason: "the price list can't be used: {@reason}" }
-}
 
 pub fn PriceList.size(self) -> Size { @products.size + @cases.size }
 
@@ -62,165 +53,4 @@ pub fn Product.unit_price(self, quantity: Int) -> Price {
   }
 
   lowest
-}
-
-data Row { code: Code, name: Text, from: Quantity, price: Text, mix: Text = "" }
-Row is csv.Csv
-
-data CaseRow { code: Code, name: Text, from: Text, price: Text, mix: Text = "", holds: Text }
-CaseRow is csv.Csv
-
-const row_options = csv.RecordOptions { trim_cells: true, allow_missing: ["mix"] }
-
-const columns: List<Text> = ["code", "name", "from", "price", "mix", "holds"]
-const padding = ascii_set(" \t")  // This is all that `trim_cells` takes off a heading.
-
-// Reads a list that's about to be put in force. One that's in force already only has to `parse`,
-// since an older version may have accepted it, and the tills can't sell without it.
-pub fn parse_new(contents: [u8]) -> PriceList {
-  check_layout(text_of(contents)) catch csv.ParseError(_) {}  // `parse` stops there too.
-  parse(contents)
-}
-
-fn text_of(contents: [u8]) -> Str {
-  contents.utf8() else fail InvalidList { reason: "it isn't UTF-8" }
-}
-
-// Refuses a list if `parse` would pass over part of it.
-fn check_layout(text: Str) {
-  var rows = csv.reader(text, ';')
-  if not next_line(edit rows) { return }
-  headings = rows.row.map(cell => copy cell.trim_chars(padding))
-  check_headings(headings.filter(heading => not is_blank(heading)), rows.line)
-
-  while next_line(edit rows) {
-    for column, cell in rows.row {
-      if headings.get(column) is some(heading) and is_blank(heading) and not is_blank(cell) {
-        fail Mistake.no_heading.on_line(rows.line)
-      }
-    }
-  }
-}
-
-// Reads a row, which has to be all on one line. A stray quote takes in every line up to the next
-// quote, and the reader may then fail there, far from the mistake.
-fn next_line(edit rows: csv.Reader) -> Bool {
-  has_row = rows.next() catch error {
-    if error.line > rows.line { fail Mistake.line_break.on_line(rows.line) }
-    fail error
-  }
-
-  if has_row and rows.row.any(cell => cell.has('\n') or cell.has('\r')) {
-    fail Mistake.line_break.on_line(rows.line)
-  }
-
-  has_row
-}
-
-fn check_headings(headings: [Text], line: Size) {
-  if headings.first_where(heading => not columns.has(heading)) is some(unknown) {
-    fail InvalidList { reason: "the column \"{unknown}\" isn't one of {columns.join(", ")}" }
-  }
-
-  if Set.of(headings).size < headings.size {
-    fail InvalidList { reason: "two columns have the same name, on line {line}" }
-  }
-}
-
-fn is_blank(cell: Str) -> Bool { unicode.trim(cell).is_empty() }
-
-// Reads a list with the columns code;name;from;price, and perhaps mix and holds. Each product has a
-// row from 1 unit, and then a row for each larger quantity at which its price drops. Each case has
-// one row, which says what it holds.
-pub fn parse(contents: [u8]) -> PriceList {
-  text = text_of(contents)
-  var list = PriceList {}, case_lines = Map<Code, Size>()
-  {
-    var rows = csv.named_reader(text, ';')
-    holds_column = rows.names.find_where(name => name.trim() == "holds")
-    while rows.next() {
-      {
-        if holds_column is some(column) and not rows.row[column].is_blank() {
-          row = rows.decode<CaseRow>(row_options)
-          list.add_case(row)
-          case_lines[row.code] = rows.line
-        } else {
-          list.add(rows.decode<Row>(row_options))
-        }
-      } catch Mistake(mistake) {
-        fail mistake.on_line(rows.line)
-      }
-    }
-  } catch e {
-    match e {
-      InvalidList(invalid) => fail invalid
-      else => fail InvalidList { reason: "{e}" }
-    }
-  }
-
-  // A case's product may be below it, so this waits for the last row.
-  for code, case in list.cases {
-    if list.cases.has(case.product_code) { fail Mistake.holds_case.on_line(case_lines[code]) }
-    if not list.products.has(case.product_code) {
-      fail Mistake.holds_unknown.on_line(case_lines[code])
-    }
-  }
-
-  if list.products.is_empty() { fail InvalidList { reason: "it has no products" } }
-  list
-}
-
-table Mistake   | message: Str {
-  no_heading    | "a column with no heading has to be empty"
-  line_break    | "a cell can't have a line break in it; look for a stray quote"
-  bad_price     | "a price is written like 1234,50"
-  no_name       | "a product's first row needs its name"
-  no_retail     | "a product's first row has to be from 1"
-  other_name    | "this code already has another name"
-  other_mix     | "a product's later rows have to leave its mix empty, or repeat it"
-  out_of_order  | "a product's rows have to be from larger and larger quantities"
-  does_not_drop | "the price has to drop as the quantity grows"
-  bad_holds     | "what a case holds is written as N*CODE, with N from 2 up"
-  no_case_name  | "a case's row needs its name"
-  priced_case   | "a case's from, price and mix have to be empty"
-  shared_code   | "a case's code can't be on another row"
-  holds_case    | "a case can't hold a case"
-  holds_unknown | "what this case holds isn't on the list"
-}
-
-fn Mistake.on_line(self, line: Size) -> InvalidList {
-  InvalidList { reason: "line {line}: {@message}" }
-}
-
-fn PriceList.add(edit self, row: Row) {
-  if @cases.has(row.code) { fail Mistake.shared_code }
-  price = money.parse(row.price) else fail Mistake.bad_price
-  mix_name = unicode.trim(row.mix)
-  mix: Text? = if mix_name.is_empty() { none } else { mix_name }
-  edit product = @products.get(row.code) else {
-    if row.name.is_empty() { fail Mistake.no_name }
-    if row.from != 1 { fail Mistake.no_retail }
-    @products[row.code] = Product { name: row.name, retail: price, mix }
-    return
-  }
-
-  previous = product.tiers.last() else Tier { from: 1, price: product.retail }
-  if not row.name.is_empty() and row.name != product.name { fail Mistake.other_name }
-  if mix is not none and mix != product.mix { fail Mistake.other_mix }
-  if row.from <= previous.from { fail Mistake.out_of_order }
-  if price >= previous.price { fail Mistake.does_not_drop }
-  product.tiers.push(Tier { from: row.from, price })
-}
-
-fn PriceList.add_case(edit self, row: CaseRow) {
-  if @products.has(row.code) or @cases.has(row.code) { fail Mistake.shared_code }
-  if row.name.is_empty() { fail Mistake.no_case_name }
-  if not (row.from.is_empty() and row.price.is_empty() and unicode.trim(row.mix).is_empty()) {
-    fail Mistake.priced_case
-  }
-
-  (count, some(code)) = row.holds.cut('*') else fail Mistake.bad_holds
-  number = count.parse_digits(10) else fail Mistake.bad_holds
-  if number < 2 or not items.is_code(code) { fail Mistake.bad_holds }
-  @cases[row.code] = Case { name: row.name, units: number, product_code: code }
 }

@@ -5,8 +5,8 @@ import io
 import unix { ProcessControl }
 import ./held { Held }
 import ./names { BasketId }
+import ./price_csv
 import ./price_file { PriceFile }
-import ./prices
 import ./refusal { Refused }
 import ./store { Store }
 import ./transfer
@@ -16,11 +16,11 @@ import ./wording
 // Returns what to print.
 pub fn install_prices(folder: Path, contents: [u8]) -> Text {
   claim before io.save(_, saved, _) {
-    any prices.parse_new(checked) returned _ { checked == saved }
+    any price_csv.parse_proposed(checked) returned _ { checked == saved }
   }
 
   open_umask_to_group()
-  list = prices.parse_new(contents) catch invalid { fail invalid.refusal() }
+  list = price_csv.parse_proposed(contents) catch invalid { fail invalid.refusal() }
   path = Store.set_up(folder).prices_path()
   open_file_to_group(path)  // A save keeps the mode of the file that it replaces.
   io.save(path, contents)

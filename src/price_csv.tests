@@ -1,7 +1,9 @@
 const header = "code;name;from;price\n"
 
 test "every unit gets the lower price from the case quantity on" {
-  list = parse("{header}10;Leite 1 L;1;5,49\n20;Arroz;1;28\n10;;12;4,99\n10;Leite 1 L;144;4.5\n")
+  list = parse_in_force(
+    "{header}10;Leite 1 L;1;5,49\n20;Arroz;1;28\n10;;12;4,99\n10;Leite 1 L;144;4.5\n"
+  )
   milk = list.products["10"]
   expect [1, 11, 12, 13, 143, 144].map(n => milk.unit_price(n))
     == [5.49, 5.49, 4.99, 4.99, 4.99, 4.50]
@@ -9,37 +11,38 @@ test "every unit gets the lower price from the case quantity on" {
 }
 
 test "a list that a spreadsheet saved is read" {
-  list = parse("\u{feff}name;code;from;price\r\n\"Açúcar; 1 kg\";0070;1; 4,39 \r\n")
+  list = parse_in_force("\u{feff}name;code;from;price\r\n\"Açúcar; 1 kg\";0070;1; 4,39 \r\n")
   expect list.products["0070"] == Product { name: "Açúcar; 1 kg", retail: 4.39 }
 }
 
-fn refusal(rows: Str) -> Text {
-  _ = parse("{header}{rows}") catch invalid { return invalid.reason }
+fn product_refusal(rows: Str) -> Text {
+  _ = parse_in_force("{header}{rows}") catch invalid { return invalid.reason }
   "accepted"
 }
 
 test "a mistake in a list is refused with its line" {
   milk = "10;Leite;1;5\n"
-  expect refusal("") == "it has no products"
-  expect refusal("10;Leite;1;1.500") == "line 2: a price is written like 1234,50"
-  expect refusal("10;;1;5") == "line 2: a product's first row needs its name"
-  expect refusal("10;Leite;12;5") == "line 2: a product's first row has to be from 1"
-  expect refusal("{milk}10;Arroz;6;4") == "line 3: this code already has another name"
-  expect refusal("{milk}10;;1;4")
+  expect product_refusal("") == "it has no products"
+  expect product_refusal("10;Leite;1;1.500") == "line 2: a price is written like 1234,50"
+  expect product_refusal("10;;1;5") == "line 2: a product's first row needs its name"
+  expect product_refusal("10;Leite;12;5") == "line 2: a product's first row has to be from 1"
+  expect product_refusal("{milk}10;Arroz;6;4") == "line 3: this code already has another name"
+  expect product_refusal("{milk}10;;1;4")
     == "line 3: a product's rows have to be from larger and larger quantities"
-  expect refusal("{milk}10;;12;5") == "line 3: the price has to drop as the quantity grows"
-  expect refusal("7,891E+12;Leite;1;5") == "code: must be digits, on line 2"
-  expect refusal("10;Leite;0;5") == "from: must be at least 1, on line 2"
-  expect refusal("10;Leite") == "a row has a different number of cells than the header, on line 2"
-  expect parse([0xff]) fails InvalidList { reason: "it isn't UTF-8" }
+  expect product_refusal("{milk}10;;12;5") == "line 3: the price has to drop as the quantity grows"
+  expect product_refusal("7,891E+12;Leite;1;5") == "code: must be digits, on line 2"
+  expect product_refusal("10;Leite;0;5") == "from: must be at least 1, on line 2"
+  expect product_refusal("10;Leite")
+    == "a row has a different number of cells than the header, on line 2"
+  expect parse_in_force([0xff]) fails InvalidList { reason: "it isn't UTF-8" }
 }
 
-fn PriceList.pool_of(self, code: Code) -> Pool? { (try @article(code)).pool() }
+fn PriceList.pool_of(self, code: Code) -> prices.Pool? { (try @article(code)).pool() }
 
 const mix_header = "code;name;from;price;mix\n"
 
 test "products are mixed by the text in their first rows" {
-  list = parse("""
+  list = parse_in_force("""
     {mix_header}21;Uva;1;3;suco
     21;;6;2;
     22;Caju;1;3; suco\u{a0}
@@ -55,13 +58,14 @@ test "products are mixed by the text in their first rows" {
 }
 
 test "a later row can't change a product's mix, or give it one" {
-  expect parse("{mix_header}21;Uva;1;3;{each("", "Suco", "chá")}\n21;;6;2;suco") fails InvalidList {
+  first = each("", "Suco", "chá")
+  expect parse_in_force("{mix_header}21;Uva;1;3;{first}\n21;;6;2;suco") fails InvalidList {
     reason: "line 3: a product's later rows have to leave its mix empty, or repeat it",
   }
 }
 
 test "cases may be above or below their product, in a list with no mix column" {
-  list = parse("""
+  list = parse_in_force("""
     code; holds ;name;from;price
     110; 12*010 ;Caixa; ;
     010; ;Leite;1;5
@@ -74,7 +78,7 @@ test "cases may be above or below their product, in a list with no mix column" {
 
 // The rows start on line 3, below a product.
 fn case_refusal(rows: Str) -> Text {
-  _ = parse("code;name;from;price;mix;holds\n10;Leite;1;5;;\n{rows}") catch invalid {
+  _ = parse_in_force("code;name;from;price;mix;holds\n10;Leite;1;5;;\n{rows}") catch invalid {
     return invalid.reason
   }
 
@@ -107,7 +111,7 @@ test "a mistake about a case is refused with its line" {
 }
 
 fn accepted(contents: Str) -> PriceList? {
-  parse_new(contents) catch InvalidList(_) { return none }
+  parse_proposed(contents) catch InvalidList(_) { return none }
 }
 
 table Word | spelling: Str {
@@ -135,7 +139,7 @@ test "in a list that's accepted, what any column says makes a difference" {
 }
 
 test "padded headings, and empty columns with none, are accepted" {
-  list = parse_new("\u{feff}code;;name;from;price; mix\t; ;\r\n21;;Uva;1;3,20;suco;; \r\n")
+  list = parse_proposed("\u{feff}code;;name;from;price; mix\t; ;\r\n21;;Uva;1;3,20;suco;; \r\n")
   expect list.products["21"] == Product { name: "Uva", retail: 3.20, mix: "suco" }
 }
 
@@ -156,12 +160,12 @@ test "each line of a list is priced as it reads, or the first one that can't be 
   for at, name in names { contents.add("{at};{name.cell};1;{at + 1}{ending}") }
 
   if names.find_where(name => not name.is_whole) is some(at) {
-    _ = parse_new(contents) catch invalid {
+    _ = parse_proposed(contents) catch invalid {
       expect invalid.reason.contains("line {at + 2}")
       return
     }
   }
 
   expect names.all(name => name.is_whole)
-  expect parse_new(contents).products.map((_, product) => product.retail) == [1, 2, 3]
+  expect parse_proposed(contents).products.map((_, product) => product.retail) == [1, 2, 3]
 }
