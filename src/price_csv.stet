@@ -38,10 +38,10 @@ pub fn parse_in_force(contents: [u8]) -> PriceList {
   var list = PriceList {}, case_lines = Map<Code, Size>()
   {
     var rows = csv.named_reader(text, ';')
-    holds_column = rows.names.find_where(name => name.trim() == "holds")
+    holds_column = rows.names.find_where(name => is_holds_heading(name))
     while rows.next() {
       {
-        if holds_column is some(column) and not rows.row[column].is_blank() {
+        if holds_column is some(column) and makes_a_case(rows.row[column]) {
           row = rows.decode<CaseRow>(row_options)
           add_case(edit list, row)
           case_lines[row.code] = rows.line
@@ -75,18 +75,25 @@ fn text_of(contents: [u8]) -> Str {
   contents.utf8() else fail InvalidList { reason: "it isn't UTF-8" }
 }
 
+// This trims more than `padding`, namely line breaks and form feeds too. Cases can't be decoded
+// under such a heading, so the list is refused. Otherwise they could be sold as products.
+fn is_holds_heading(heading: Str) -> Bool { heading.trim() == "holds" }
+
+// Unlike `is_only_spaces`, this takes zero-width characters for nothing. A list in force may have
+// one in a product's `holds`, and would be refused if that made the row a case.
+fn makes_a_case(holds: Str) -> Bool { not holds.is_blank() }
+
 // Refuses a list if `parse_in_force` would pass over part of it.
 fn check_layout(text: Str) {
   var rows = csv.reader(text, ';')
   if not next_line(edit rows) { return }
   headings = rows.row.map(cell => copy cell.trim_chars(padding))
-  check_headings(headings.filter(heading => not is_blank(heading)), rows.line)
+  check_headings(headings.filter(heading => not is_only_spaces(heading)), rows.line)
 
   while next_line(edit rows) {
     for column, cell in rows.row {
-      if headings.get(column) is some(heading) and is_blank(heading) and not is_blank(cell) {
-        fail Mistake.no_heading.on_line(rows.line)
-      }
+      has_no_heading = headings.get(column) is some(heading) and is_only_spaces(heading)
+      if has_no_heading and not is_only_spaces(cell) { fail Mistake.no_heading.on_line(rows.line) }
     }
   }
 }
@@ -116,7 +123,8 @@ fn check_headings(headings: [Text], line: Size) {
   }
 }
 
-fn is_blank(cell: Str) -> Bool { unicode.trim(cell).is_empty() }
+// A no-break space counts as a space here, as it does around a mix, but a zero-width one doesn't.
+fn is_only_spaces(cell: Str) -> Bool { unicode.trim(cell).is_empty() }
 
 table Mistake   | message: Str {
   no_heading    | "a column with no heading has to be empty"
@@ -163,7 +171,7 @@ fn add_price(edit list: PriceList, row: Row) {
 fn add_case(edit list: PriceList, row: CaseRow) {
   if list.products.has(row.code) or list.cases.has(row.code) { fail Mistake.shared_code }
   if row.name.is_empty() { fail Mistake.no_case_name }
-  if not (row.from.is_empty() and row.price.is_empty() and unicode.trim(row.mix).is_empty()) {
+  if not (row.from.is_empty() and row.price.is_empty() and is_only_spaces(row.mix)) {
     fail Mistake.priced_case
   }
 

@@ -169,3 +169,18 @@ test "each line of a list is priced as it reads, or the first one that can't be 
   expect names.all(name => name.is_whole)
   expect parse_proposed(contents).products.map((_, product) => product.retail) == [1, 2, 3]
 }
+
+test "a case isn't read as a product under a heading that has a form feed or a line break" {
+  heading = each("holds\u{c}", "\"holds\n\"")
+  top = "code;name;from;price;{heading}\n10;Leite;1;5;\n"
+  expect parse_in_force(top).size() == 1
+  expect parse_in_force("{top}110;Caixa;1;50;12*10") fails InvalidList { .. }
+  expect parse_proposed(top) fails InvalidList { .. }
+}
+
+test "a zero-width space is nothing in holds, but is text in a column with no heading" {
+  expect parse_proposed("code;name;from;price;holds;\n10;Leite;1;5;\u{200b};\u{a0}").size() == 1
+  expect parse_proposed("code;name;from;price;holds;\n10;Leite;1;5;;\u{200b}") fails InvalidList {
+    reason: "line 2: a column with no heading has to be empty",
+  }
+}
