@@ -1,6 +1,5 @@
 // A basket, and the events that change it. A basket is whatever its events add up to, so a till
 // that makes them and a supervisor who replays them arrive at the same one.
-import json { Json }
 import ./bill { Bill }
 import ./items { Code, Items, Quantity }
 import ./money
@@ -11,22 +10,17 @@ import ./refusal { Refused }
 pub type Event =
   | scanned(Code, Quantity)
   | voided(Code, Quantity)
-  | took_in(BasketId, Items)     // All of another basket's items came here.
-  | joined_into(BasketId)        // This is the other basket's side of that.
-  | gave_up(BasketId, Items)     // These items left, to start another basket.
-  | split_from(BasketId, Items)  // This is the other basket's side of that.
+  | took_in(BasketId, Items, Price)  // Another basket's items and discount came here.
+  | joined_into(BasketId)            // This is the other basket's side of that.
+  | gave_up(BasketId, Items)         // These items left, to start another basket.
+  | split_from(BasketId, Items)      // This is the other basket's side of that.
   | closed(Bill)
   | unpacked(Unpacking)
   | discounted(Price)  // This replaces any earlier discount.
-  // It's `took_in`, for a basket that had a discount. That moves in the same line as the items, so
-  // that no crash can part them.
-  | took_in_discounted(BasketId, Items, Price)
 
 // It records the units, so that a later price list doesn't alter them.
 pub data Unpacking { case_code: Code, cases: Quantity, product_code: Code, units: Quantity }
   where case_code != product_code
-
-pub Event is Json { is_saved = true }
 
 // A closed basket keeps its bill, so that its receipt doesn't change with the prices.
 pub type Ending = closed(Bill) | joined_into(BasketId)
@@ -62,7 +56,7 @@ pub fn Event.describe(self) -> Text {
   match self {
     :scanned(code, quantity) => "scanned {quantity}*{code}"
     :voided(code, quantity) => "voided {quantity}*{code}"
-    :took_in(id, _) | :took_in_discounted(id, _, _) => "took in {id}"
+    :took_in(id, _, _) => "took in {id}"
     :joined_into(id) => "joined into {id}"
     :gave_up(id, _) => "split off {id}"
     :split_from(id, _) => "split from {id}"
@@ -79,8 +73,7 @@ pub spec fn Event.change(self, had: Items, code: Code) -> Int {
   match self {
     :scanned(scanned, quantity) => if code == scanned { quantity } else { 0 }
     :voided(voided, quantity) => if code == voided { -quantity } else { 0 }
-    :took_in(_, items) | :took_in_discounted(_, items, _) | :split_from(_, items) =>
-      items.count(code)
+    :took_in(_, items, _) | :split_from(_, items) => items.count(code)
     :gave_up(_, items) => -items.count(code)
     :joined_into(_) => -had.count(code)
     :closed(_) | :discounted(_) => 0
@@ -96,7 +89,7 @@ pub spec fn Unpacking.change(self, code: Code) -> Int {
 pub spec fn Event.discount_after(self, had: Price) -> Int {
   match self {
     :discounted(amount) => amount.units
-    :took_in_discounted(_, _, more) => had.units + more.units
+    :took_in(_, _, more) => had.units + more.units
     else => had.units
   }
 }
@@ -117,10 +110,7 @@ pub fn Basket.apply(edit self, event: Event) {
   // Recovery goes by these, so a basket is noted exactly when its items have moved.
   claim every id: BasketId {
     @taken_in.has(id)
-      == ((old @taken_in).has(id)
-        or (succeeds
-          and event is :took_in(other, _) | :took_in_discounted(other, _, _)
-          and other == id))
+      == ((old @taken_in).has(id) or (succeeds and event is :took_in(other, _, _) and other == id))
   }
 
   claim every id: BasketId {
@@ -139,11 +129,7 @@ pub fn Basket.apply(edit self, event: Event) {
   match event {
     :scanned(code, quantity) => put_in(edit @items, Items.of(code, quantity))
     :voided(code, quantity) => take_out(edit @items, Items.of(code, quantity))
-    :took_in(id, items) => {
-      put_in(edit @items, items)
-      @taken_in.add(id)
-    }
-    :took_in_discounted(id, items, more) => {
+    :took_in(id, items, more) => {
       sum = @discount.checked_add(more) else fail Problem.discounts_too_large
       put_in(edit @items, items)
       @taken_in.add(id)

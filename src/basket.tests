@@ -31,11 +31,7 @@ test "a join that's refused brings neither its items nor its discount" {
   basket.apply(:discounted(0.01))
   before = copy basket
   most: Price = money.Reais.units(Int.max_value())
-  expect basket.apply(:took_in_discounted("2-1", Items.of("10", 1), 5)) fails :too_many_to_count(
-    "10"
-  )
-  expect basket.apply(
-    :took_in_discounted("2-1", Items.of("30", 1), most)
-  ) fails :discounts_too_large
+  expect basket.apply(:took_in("2-1", Items.of("10", 1), 5)) fails :too_many_to_count("10")
+  expect basket.apply(:took_in("2-1", Items.of("30", 1), most)) fails :discounts_too_large
   expect basket == before
 }

@@ -11,6 +11,7 @@ import json
 import ./basket { Basket, Event }
 import ./names { BasketId }
 import ./refusal { Refused }
+import ./saved_event { SavedEvent }
 
 // What a file's first `size` bytes add up to.
 pub type Journal {
@@ -51,9 +52,11 @@ pub fn Journal.add_label(edit self) -> Text {
 
 // Applies the event, and returns the line to add to the file.
 pub fn Journal.record(edit self, event: Event) -> Text {
-  claim if succeeds { result.bytes.ends_with(" {json.encode(event)}\n") }
+  claim if succeeds {
+    result.bytes.ends_with(" {json.encode(SavedEvent.of(event))}\n")
+  }
 
-  payload = json.encode(event)
+  payload = json.encode(SavedEvent.of(event))
   line = @line_for(payload)
   @apply(event)
   @advance(payload, line.size)
@@ -76,7 +79,7 @@ pub fn last_line_has_checksum(lines: [u8], checksum: u32) -> Bool {
   lines.is_empty() or (last else earlier).starts_with(checksum.hex(8))
 }
 
-fn Journal.apply(edit self, event: Event) {
+fn Journal.apply(edit self, take event: Event) {
   @basket.apply(event)
   @last_event = event
 }
@@ -129,8 +132,8 @@ fn Journal.read_line(edit self, line: [u8]) -> Verdict {
     return :accepted
   }
 
-  event = json.decode_saved<Event>(payload) catch _ { return :bad }
-  @apply(event) catch _ { return :bad }
+  saved = json.decode_saved<SavedEvent>(payload) catch _ { return :bad }
+  @apply(saved.into_event()) catch _ { return :bad }
   @advance(payload, line.size + 1)
   :accepted
 }

@@ -13,7 +13,7 @@ fn written(events: [Event]) -> (Journal, List<u8>) {
 }
 
 test "a file replays to the basket that wrote it" (events: List<Event>) {
-  (journal, contents) = written([Event.took_in("2-1", items.Items.of("10", 3))] + events)
+  (journal, contents) = written([Event.took_in("2-1", items.Items.of("10", 3), 0)] + events)
   expect replay_whole(contents, "1-1") == journal
 }
 

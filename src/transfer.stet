@@ -49,11 +49,10 @@ spec fn discount_once_settled(decider: Held, tied: Held) -> Int {
 // Whether this event moves exactly the tied basket's items and discount, which haven't moved yet.
 spec fn is_due(event: Event, decider: Held, tied: Held) -> Bool {
   match event {
-    :took_in(id, items) | :took_in_discounted(id, items, _) => id == tied.entry.id
+    :took_in(id, items, discount) => id == tied.entry.id
       and tied.entry.place == :joining(decider.entry.id)
       and not decider.journal.basket.taken_in.has(id)
-      and event.discount_after(decider.discount())
-        == decider.discount().units + tied.discount().units
+      and discount == tied.discount()
       and every code: Code { items.count(code) == tied.items().count(code) }
     :gave_up(id, items) => id == tied.entry.id
       and tied.entry.place == :splitting(decider.entry.id)
@@ -110,13 +109,9 @@ pub fn join(store: Store, edit target: Held, id: BasketId) {
   }
 
   source.move_to(:joining(target.entry.id))
-  decide(edit target, taking_in(source), source)
-}
 
-// A basket's discount goes with its items, or joining it would make the shopkeeper pay more.
-fn taking_in(source: Held) -> Event {
-  if source.discount() == 0 { return :took_in(source.entry.id, source.items()) }
-  :took_in_discounted(source.entry.id, source.items(), source.discount())
+  // The discount moves in the same line as the items, so that no crash can part them.
+  decide(edit target, :took_in(id, source.items(), source.discount()), source)
 }
 
 // Returns the id of the new basket, which is parked.
