@@ -79,8 +79,8 @@ fn text_of(contents: [u8]) -> Str {
 // under such a heading, so the list is refused. Otherwise they could be sold as products.
 fn is_holds_heading(heading: Str) -> Bool { heading.trim() == "holds" }
 
-// Unlike `is_only_spaces`, this takes zero-width characters for nothing. A list in force may have
-// one in a product's `holds`, and would be refused if that made the row a case.
+// Unlike `is_only_spaces`, this counts zero-width characters as blank. A list in force may have one
+// in a product's `holds`, and would be refused if that made the row a case.
 fn makes_a_case(holds: Str) -> Bool { not holds.is_blank() }
 
 // Refuses a list if `parse_in_force` would pass over part of it.

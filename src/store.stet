@@ -24,7 +24,7 @@ pub fn Store.open(folder: Path) -> Store {
   store
 }
 
-// Makes the folder if it's new. Nobody else can open it until it has a price list.
+// Makes the folder if it's new. `open` refuses it until it has a price list.
 pub fn Store.set_up(folder: Path) -> Store {
   io.make_folders(folder)
   Store { folder }
