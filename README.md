@@ -1,25 +1,37 @@
 # Baskets Between Tills
 
-The tills of a wholesale store park, resume, split and join baskets through a shared folder, so a
-shopkeeper's three carts can be scanned at three tills and paid for at one, at the case prices that
-they reach together. If a till dies, a supervisor recovers its basket. It's for Linux.
+This Linux program runs the checkout tills of a wholesale store, where prices drop at case
+quantities. The tills park, resume, split and join baskets through a shared folder. So a
+shopkeeper's three carts can be scanned at three tills and paid for at one, at the prices that they
+reach together. If a till dies, a supervisor recovers its basket, up to the last confirmed scan.
 
 ## Try it
 
+Run these lines from the project's folder. They build the program, set up a store in a temporary
+folder, scan five milks at one till, and pay for them at another, with seven more and a bag of rice.
+
     stet build
-    baskets() { tmp/main --store tmp/shop "$@"; }
+    shop=$(mktemp -d)
+    baskets() { tmp/main --store "$shop" "$@"; }
 
     baskets prices example/prices.csv
     printf 'new\n5*7891000100103\npark\n' | baskets till 1
     printf 'new\n7*7891000100103\n7896006711117\njoin 1-1\nclose\n' | baskets till 2
 
-The second till ends with:
+The second till prints this. Together the milks make a dozen, so each drops from 5,49 to 4,99.
 
+    ok started 2-1
+    ok 7 x Leite 1 L: 7 in the basket at 5,49
+    ok 1 x Arroz 5 kg: 1 in the basket at 28,90
     ok joined 1-1 into 2-1: 2 products, R$ 88,78
     7891000100103  Leite 1 L   12 x   4,99  59,88  case price
     7896006711117  Arroz 5 kg   1 x  28,90  28,90
     TOTAL R$ 88,78
     ok closed 2-1
+
+## Commands
+
+Every command takes the shared folder as `--store FOLDER`.
 
 | Command | What it does |
 |-|-|
@@ -27,7 +39,7 @@ The second till ends with:
 | `till NAME` | Runs a till, which reads lines from a keyboard or a scanner. |
 | `list` | Lists the baskets that are parked, open, or abandoned by a dead till. |
 | `show BASKET` | Prints an itemized total, or a closed basket's receipt. |
-| `recover BASKET` | Parks an abandoned basket, after finishing or undoing a join or a split that was under way. One that had been closed stays closed. |
+| `recover BASKET` | Parks an abandoned basket, after finishing or undoing a join or a split that was under way, and prints the last change that it kept. One that had been closed stays closed. |
 
 | At a till | What it does |
 |-|-|
@@ -43,33 +55,31 @@ The second till ends with:
 | `close [AMOUNT]` | Finishes the sale, and prints the receipt. With an amount, only if that's the total. |
 
 A reply's last line starts with `ok` or `refused`, and `ok` means that the change is on the disk. A
-till parks its basket when its input ends or fails, or at SIGTERM, SIGINT or SIGHUP. The exit code is 1 if
-anything was refused, 2 for a wrong command line, and 3 if a file or the output failed.
+till parks its basket when its input ends or fails, or at SIGTERM, SIGINT or SIGHUP. The exit code
+is 1 if anything was refused, 2 for a wrong command line, and 3 if a file or the output failed.
 
-The price list has a row for each product from 1 unit, and one for each quantity at which its price
-drops, as in [example/prices.csv](example/prices.csv). It may have either or both of these columns:
+A discount can't be more than the goods cost when it's typed. It comes off after case prices, on a
+`DISCOUNT` line above `TOTAL`, and changes no product's line. If the goods later cost less, only
+that much comes off.
+
+## The price list
+
+A price list is a CSV file with the columns `code;name;from;price`, as in
+[example/prices.csv](example/prices.csv). It has a row for each product from 1 unit, and one for
+each quantity at which its price drops. It may also have either or both of these columns:
 
 - `holds` makes a row a sealed case, as in `17891000100100;Leite caixa;;;;12*7891000100103`. A case
   has no price of its own, and costs what its units would cost loose.
 - `mix` counts products together, if their first rows have the same text in it.
 
-`prices` refuses a list with any other column, unless that has no heading and is empty, or with a
-line break in a cell. The old prices then stay in force. A list that an older version put in force
-goes on working as it did.
-
 All of a basket's units of a product and of the rest of its mix, loose or in cases, make one count.
-That picks the price from the product's own rows. Upgrade every till before you use either column,
-since older versions ignore `mix`, refuse a list that has a case, and take a basket with an
-unpacking for a damaged one.
+That picks the price from the product's own rows, and every unit gets it. So 12 units can cost less
+than 11.
 
-A discount can't be more than the goods cost when it's typed. It comes off after case prices, on a
-`DISCOUNT` line above `TOTAL`, and if the goods later cost less, only that much comes off. Upgrade
-every till before you give one, since older versions take a basket or a receipt that has ever had a
-discount for a damaged one.
+`prices` refuses a list with any other column, unless that has no heading and is empty, or with a
+line break in a cell. When a list is refused, the old prices stay in force.
 
-Stores, baskets and receipts from older versions still open. But upgrade the tills and supervisors
-together, since versions from before journals had labels refuse, as damaged, a basket that this one
-has started, resumed or recovered.
+## Setting up a store for several users
 
 Tills that run as different users need a common group, and umask 002. A supervisor has to be in that
 group, or be root, and may have any umask: a price list, and any folder that `prices` or `recover`
@@ -83,6 +93,14 @@ For a store that already exists, stop the tills and run:
     sudo chgrp -R tills shop
     sudo chmod -R g+rwX shop
     sudo chmod g+s shop shop/*/   # Leave out shop/*/ if no till has run yet.
+
+## Upgrading
+
+Stores, baskets and receipts from older versions still open, and a price list that's already in
+force goes on working, even if `prices` would now refuse it.
+
+Upgrade all of a store's tills and supervisors together, since an older version may misprice or
+refuse this one's price lists, and takes its baskets and receipts for damaged ones.
 
 ## Limits
 
@@ -123,9 +141,22 @@ split happens at one line in one journal, and recovery makes the other basket ag
 
 An old copy of a journal, or one that has lost its last lines, still has good checksums. So before a
 basket is used, it's compared with the rest of the folder ([src/traces.stet](src/traces.stet)):
-finished/, any second file, and the size and checksum that were noted in sizes/ when it was started,
-or at its last park, join or split. A journal also has a label with its basket's id, so it's refused
-under any other basket's name.
+finished/, any second file, and its fingerprint in sizes/. That's the size and checksum that it had
+when it was started, or at its last park, join or split. A journal also has a label with its
+basket's id, so it's refused under any other basket's name.
+
+| To work on | Look in src/ at |
+|-|-|
+| The commands and their replies | main, till, request, supervisor, survey, wording and refusal |
+| The price list | prices for the rule, price_csv for the format, and price_file for the list in force |
+| Totals | bill for the code, price_spec for what it has to compute, and price_proofs for the rules that follow |
+| What's in a basket | items, basket and cases |
+| Baskets on the disk | store, names, held, transfer, journal, saved_event and traces |
+| The tests' helpers | shop.tests, mishaps.tests and basket_files.tests |
+| What an upgrade promises | upgrades.tests |
+
+`stet prove` checks the proofs below, and `stet test --scripts` runs the tests. Run both with
+`--thorough` before you land a change.
 
 ## What's proved
 
@@ -143,7 +174,7 @@ disk holds after a crash, or what another process does meanwhile.
 - **Scans.** A scan or a void changes just its own product's count, by just the quantity that was
   asked for.
 - **Unpacking.** `unpack` swaps just the cases that were asked for, for just the units that they
-  hold, and the total stays the same. Both go by the price list that the till last read.
+  hold, and the total stays the same. Both go by the price list that it has just read.
 - **Saving.** A scan, a void, an unpacking or a discount doesn't succeed until its line has been
   written to the basket's journal and synced. An unpacking is a single line.
 - **Joins and splits.** In a join, the basket in hand gains exactly the parked one's items and
@@ -159,8 +190,9 @@ disk holds after a crash, or what another process does meanwhile.
   unless that's the total.
 - **Closing once.** A basket that's closed, or joined into another, can't be changed again. `close`
   succeeds only by creating the basket's file in finished/ where there was none, and recovery never
-  changes what such a file holds. A basket isn't resumed or joined if that file is found, but finding
-  it is only tested. If someone deletes it and puts an old copy back, the basket can be closed again.
+  changes what such a file holds. A basket isn't resumed or joined if that file is found, but
+  finding it is only tested. If someone deletes it and puts an old copy back, the basket can be
+  closed again.
 - **Locks.** A basket's file is locked before it's claimed or recovered, and is then checked to have
   the basket's name still. A new one is locked before it gets its name. That the lock is kept from
   then on, and keeps other processes out, is only tested.
@@ -188,15 +220,11 @@ filed away.
 
 ## What's only tested
 
-- **No item is lost or doubled, and no confirmed scan is lost, across a crash.** A simulation kills
-  a till before each file operation of a scan, void, park, join, split and close. It also cuts the
-  power and fails the disk, during those and during recovery. Histories with a crash in each step
-  are compared with a model: a join or a split that's undone and tried again, a split that's joined
-  back, and generated ones of up to ten steps. `test/kills.py` kills four real tills 240 times.
-- **An unpacking happens wholly or not at all, and a confirmed one is never lost.** The simulation
-  kills a till before each of its file operations, cuts the power and fails the disk.
-- **A confirmed discount survives a crash, and is never doubled.** The simulation does the same
-  during a `discount`, and during a join, a split and a close of baskets that have one.
+- **A crash loses or doubles no item or discount, and leaves no change half done.** One that was
+  confirmed is always kept. A simulation kills a till before each file operation of a scan, void,
+  unpacking, discount, park, join, split and close. It also cuts the power and fails the disk,
+  during those and during recovery. Histories of up to ten steps, with a crash in each, are compared
+  with a model. `test/kills.py` kills four real tills 240 times.
 - **One till has a basket, and one closes it.** Tills and supervisors race in simulation, a claim is
   stalled before each of its file operations, and `test/run.sh` uses the kernel's own locks.
 - **Damaged files and old copies are refused,** apart from the case that's proved above.
@@ -207,5 +235,8 @@ filed away.
 - **A closed basket is shown with no total but its receipt's.** A till is killed before each file
   operation of a close, and then the prices change.
 - **`prices` ignores no row or column,** over combinations of headings and of quotes.
-- Reading commands, saying `ok` only after the other commands have saved, `list` and `show`. Whole
-  sales, with cases, mixes, unpacking and discounts, are compared with a model of the shelf prices.
+- **Older stores still open.** The tests write their files byte for byte, and then use them.
+- **Whole sales cost what the shelves say.** Generated sales, with cases, mixes, unpacking and
+  discounts, are compared with a model of the shelf prices.
+- **The remaining replies are right.** Tests cover `list` and `show`, and that the commands which
+  aren't named under Saving also say `ok` only after they've saved.
